@@ -1,0 +1,110 @@
+// Divides the differences in one part's use into moves, which cancel out, and real changes.
+// All amounts are per finished unit, and are whole numbers of some unit that the caller chooses.
+import big { Integer }
+
+// How much of the part one place, which is an assembly, takes in each revision.
+pub data Use { place: Size, before: Integer, after: Integer }
+
+pub data Move { source: Size, target: Size, amount: Integer }
+
+// More of the part is needed in this place, or less if the amount is negative.
+pub data Change { place: Size, amount: Integer }
+
+pub type Ledger {
+  pub readonly old_total: Integer,
+  pub readonly new_total: Integer,
+  pub readonly moves: List<Move>,
+  pub readonly changes: List<Change>,
+}
+  // The changes add up exactly to the new total minus the old.
+  claim sum_of(@changes) == @new_total.value() - @old_total.value()
+  // If the total is the same, there's nothing to buy or cancel, however the part has moved.
+  claim if @new_total.value() == @old_total.value() { @changes.is_empty() }
+  // Nobody is told to buy more of a part in one place and less of it in another.
+  claim all_point_one_way(@changes)
+  claim every move in @moves { move.amount.value() > 0 }
+
+spec fn sum_of(changes: [Change]) -> Int { changes.sum(change => change.amount.value()) }
+
+spec fn all_point_one_way(changes: [Change]) -> Bool {
+  (every change in changes { change.amount.value() > 0 })
+    or (every change in changes { change.amount.value() < 0 })
+}
+
+spec fn difference_at(uses: [Use], place: Int) -> Int {
+  uses.sum(use => if use.place == place { use.after.value() - use.before.value() } else { 0 })
+}
+
+spec fn changed_at(changes: [Change], place: Int) -> Int {
+  changes.sum(change => if change.place == place { change.amount.value() } else { 0 })
+}
+
+spec fn moved_into(moves: [Move], place: Int) -> Int {
+  moves.sum(move => if move.target == place { move.amount.value() } else { 0 })
+    - moves.sum(move => if move.source == place { move.amount.value() } else { 0 })
+}
+
+// Each use is offset against the nearest earlier ones that went the other way. So the caller's
+// order chooses which places a move joins, and the claims hold for any order.
+pub fn settle(uses: [Use]) -> Ledger {
+  claim result.old_total.value() == uses.sum(use => use.before.value())
+  claim result.new_total.value() == uses.sum(use => use.after.value())
+
+  // No move is made up or lost: in each place, the moves and changes explain the whole difference.
+  claim every place: Int {
+    moved_into(result.moves, place) + changed_at(result.changes, place)
+      == difference_at(uses, place)
+  }
+
+  var old_total = Integer.from_int(0), new_total = Integer.from_int(0)
+  var moves = List<Move>(), changes = List<Change>()
+  for at, use in uses {
+    invariant old_total.value() == uses[..at].sum(each => each.before.value())
+    invariant new_total.value() == uses[..at].sum(each => each.after.value())
+    invariant sum_of(changes) == new_total.value() - old_total.value()
+    invariant all_point_one_way(changes)
+    invariant every move in moves { move.amount.value() > 0 }
+    invariant every place: Int {
+      moved_into(moves, place) + changed_at(changes, place) == difference_at(uses[..at], place)
+    }
+
+    old_total = old_total.add(use.before)
+    new_total = new_total.add(use.after)
+    offset(edit changes, edit moves, Change { place: use.place, amount: use.after.sub(use.before) })
+  }
+
+  Ledger { old_total, new_total, moves, changes }
+}
+
+// Turns as much of `next` as it can into moves, and adds the rest to `changes`.
+fn offset(edit changes: List<Change>, edit moves: List<Move>, next: Change) {
+  proved require all_point_one_way(changes), every move in moves { move.amount.value() > 0 }
+  claim all_point_one_way(changes), every move in moves { move.amount.value() > 0 }
+  claim sum_of(changes) == sum_of(old changes) + next.amount.value()
+  claim every place: Int {
+    moved_into(moves, place) + changed_at(changes, place)
+      == moved_into(old moves, place) + changed_at(old changes, place) + changed_at([next], place)
+  }
+
+  var rest = next
+  while not rest.amount.is_zero() {
+    invariant all_point_one_way(changes), every move in moves { move.amount.value() > 0 }
+    invariant sum_of(changes) + rest.amount.value() == sum_of(old changes) + next.amount.value()
+    invariant every place: Int {
+      moved_into(moves, place) + changed_at(changes, place) + changed_at([rest], place)
+        == moved_into(old moves, place) + changed_at(old changes, place) + changed_at([next], place)
+    }
+
+    if changes.is_empty() or changes[changes.size - 1].amount.negative == rest.amount.negative {
+      changes.push(rest)
+      return
+    }
+
+    earlier = changes.pop() else panic("it isn't empty")
+    (loss, gain) = if rest.amount.negative { (rest, earlier) } else { (earlier, rest) }
+    surplus = gain.amount.add(loss.amount)
+    amount = if surplus.negative { gain.amount } else { loss.amount.neg() }
+    moves.push(Move { source: loss.place, target: gain.place, amount })
+    rest = Change { place: if surplus.negative { loss.place } else { gain.place }, amount: surplus }
+  }
+}
