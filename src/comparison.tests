@@ -1,0 +1,53 @@
+import ./examples { revision_of }
+
+fn compared(before: Str, after: Str) -> Comparison {
+  compare(revision_of(before), revision_of(after))
+}
+
+// Every move and change, as in "4 BOLT A>B" and "+2 BOLT A".
+fn effects(before: Str, after: Str) -> List<Text> {
+  comparison = compared(before, after)
+  names = comparison.places.map(place => copy place.number())
+  comparison.accounts.flat_map(account => {
+    item = match account.item {
+      :part(number) => number
+      :assembly(place) => names[place]
+    }
+
+    account.moves.map(move => "{move.amount} {item} {names[move.source]}>{names[move.target]}")
+      + account.changes.map(change => "{change.amount.signed()} {item} {names[change.row.place]}")
+  })
+}
+
+test "a move is measured per finished unit" {
+  expect effects("T: A*2 B; A: X P*2; B: Y", "T: A*2 B; A: X; B: Y P*4") == ["4 P A>B"]
+  expect effects("T: A*2 B; A: X P*2; B: Y", "T: A*2 B; A: X; B: Y P*2") == ["2 P A>B", "-2 P A"]
+  expect effects("T: A P*0.5; A: X", "T: A; A: X P*0.75") == ["0.5 P T>A", "+0.25 P A"]
+}
+
+test "a subassembly moves as a whole" {
+  expect effects("T: A B; A: X S; B: Y; S: P Q", "T: A B; A: X; B: Y S; S: P Q") == ["1 S A>B"]
+}
+
+test "a loss goes to a gain of the same size" {
+  expect effects(
+    "T: A B C D; A: W P*4; B: X P*2; C: Y; D: Z",
+    "T: A B C D; A: W; B: X; C: Y P*4; D: Z P*2",
+  ) == ["4 P A>C", "2 P B>D"]
+}
+
+test "an edited line is a likelier move than one more of an assembly" {
+  expect effects("T: A B C; A: P*4; B: X P*4; C: Y", "T: A*2 B C; A: P*4; B: X; C: Y P*4")
+    == ["+1 A T", "4 P B>C", "+4 P A"]
+}
+
+test "a part is no longer needed only if it's gone from everywhere" {
+  expect compared("T: A P Q; A: P X", "T: A; A: P X").no_longer_needed() == ["Q"]
+  expect compared("T: P Q*0", "T: P*0 X").no_longer_needed() == ["P"]
+  expect compared("T: A; A: P", "T: P").no_longer_needed().is_empty()
+}
+
+test "a part that's now built is no longer bought, but is still needed" {
+  expect effects("T: A", "T: A; A: P*2") == ["+1 A T", "-1 A T", "+2 P A"]
+  expect compared("T: A", "T: A; A: P*2").no_longer_needed().is_empty()
+}
