@@ -78,7 +78,7 @@ fn for_each_usage(revision: Revision, numbers: [Text?], visit: fn(Item, PlaceId,
         :part(number)
       }
 
-      visit(item, place, Usage { count, each })
+      visit(item, place, Usage { count: copy count, each })
     }
   }
 }
