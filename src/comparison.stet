@@ -2,7 +2,9 @@
 import ./ledger
 import ./pairing { Place, PlaceId }
 import ./quantity { Quantity }
+import ./replacements { Replacements }
 import ./revision { Revision }
+import ./substitutions { Difference, Substitutions }
 
 // A number that's bought in one revision and built in the other is two items.
 pub type Item = part(Text) | assembly(PlaceId)
@@ -39,10 +41,60 @@ pub data Comparison {
   after: Revision,
   places: List<Place>,
   accounts: List<Account>,  // Assemblies and then parts, each in order of their numbers.
+  substitutions: Substitutions,
 }
 
-pub fn compare(take before: Revision, take after: Revision) -> Comparison {
+pub fn compare(
+  take before: Revision,
+  take after: Revision,
+  replacements: Replacements,
+) -> Comparison {
   places = pairing.pair_assemblies(before, after)
+  rows = rows_by_item(before, after, places)
+
+  // Moves are settled before substitutions. So that a move doesn't take a line that a substitution
+  // would explain, when another line would do, first see which lines those are.
+  unsettled = rows.flat_map(
+    ((item, its_rows)) => its_rows
+      .filter(row => not row.difference().is_zero())
+      .map(row => difference_of(places, item, row.place, row.difference()))
+  )
+  likely = substitutions.find_in_place(unsettled, replacements)
+  accounts = rows.map(((item, its_rows)) => settle(item, its_rows, row => {
+    not likely.counterparts_of(difference_of(places, item, row.place, row.difference())).is_empty()
+  }))
+
+  settled = accounts.flat_map(account => account.changes.map(change => {
+    difference_of(places, account.item, change.row.place, change.amount)
+  }))
+
+  Comparison {
+    before,
+    after,
+    places,
+    accounts,
+    substitutions: substitutions.find(settled, replacements),
+  }
+}
+
+// A renumbered assembly is lost under its old number, and gained under its new one.
+fn difference_of(places: [Place], item: Item, place: PlaceId, amount: Quantity) -> Difference {
+  number = match item {
+    :part(part) => part[..]
+    :assembly(inner) if amount.is_negative() => places[inner].before else panic("it was there")
+    :assembly(inner) => places[inner].number()
+  }
+
+  Difference { number, place, amount }
+}
+
+// The numbers that replace the item in this change, or that it replaces.
+pub fn Comparison.counterparts(self, item: Item, change: Change) -> List<Text> {
+  @substitutions.counterparts_of(difference_of(@places, item, change.row.place, change.amount))
+}
+
+// The items are in the order of the accounts, and each one's rows are in order of their places.
+fn rows_by_item(before: Revision, after: Revision, places: [Place]) -> List<(Item, List<Row>)> {
   var rows = Map<Item, Map<PlaceId, Row>>()
   for_each_usage(before, places.map(place => place.before), (item, place, usage) => {
     rows.get_or_insert(item, Map()).get_or_insert(place, Row { place }).before = usage
@@ -52,13 +104,14 @@ pub fn compare(take before: Revision, take after: Revision) -> Comparison {
     rows.get_or_insert(item, Map()).get_or_insert(place, Row { place }).after = usage
   })
 
-  var accounts = rows.map((item, by_place) => settle(item, by_place.values()))
-  accounts.sort_by(account => match account.item {
+  var items =
+    rows.map((item, by_place) => (copy item, by_place.values().sorted_by(row => row.place)))
+  items.sort_by(((item, _)) => match item {
     :assembly(place) => (place, "")
     :part(number) => (places.size, number[..])
   })
 
-  Comparison { before, after, places, accounts }
+  items
 }
 
 // Visits each line that a finished unit uses. `numbers` has each place's number in this revision.
@@ -83,11 +136,12 @@ fn for_each_usage(revision: Revision, numbers: [Text?], visit: fn(Item, PlaceId,
   }
 }
 
-fn settle(item: Item, take rows: List<Row>) -> Account {
-  rows.sort_by(row => row.place)
+fn settle(item: Item, rows: [Row], is_substituted: fn(Row) -> Bool) -> Account {
   places = rows.map(row => max(row.before.total().places, row.after.total().places)).max()
     else panic("an item is used somewhere")
-  settled = ledger.settle(in_matching_order(rows).map(row => ledger.Use {
+  ordered =
+    in_matching_order(rows.filter(row => not is_substituted(row))) + rows.filter(is_substituted)
+  settled = ledger.settle(ordered.map(row => ledger.Use {
     place: row.place,
     before: row.before.total().in_units(places),
     after: row.after.total().in_units(places),
@@ -133,9 +187,6 @@ fn in_matching_order(rows: [Row]) -> List<Row> {
 }
 
 // The parts that were bought for the old revision, and that the new one neither buys nor builds.
-pub fn Comparison.no_longer_needed(self) -> List<Text> {
-  @accounts.filter_map(account => {
-    :part(number) = account.item else return none
-    if @after.total(number).is_zero() { some(copy number) } else { none }
-  })
+pub fn Comparison.no_longer_needed(self) -> List<Account> {
+  @accounts.filter(account => account.item is :part(number) and @after.total(number).is_zero())
 }

@@ -1,7 +1,7 @@
-import ./examples { revision_of }
+import ./examples { compared }
 
-fn compared(before: Str, after: Str) -> Comparison {
-  compare(revision_of(before), revision_of(after))
+fn unneeded(before: Str, after: Str) -> List<Item> {
+  compared(before, after).no_longer_needed().map(account => account.item)
 }
 
 // Every move and change, as in "4 BOLT A>B" and "+2 BOLT A".
@@ -42,12 +42,12 @@ test "an edited line is a likelier move than one more of an assembly" {
 }
 
 test "a part is no longer needed only if it's gone from everywhere" {
-  expect compared("T: A P Q; A: P X", "T: A; A: P X").no_longer_needed() == ["Q"]
-  expect compared("T: P Q*0", "T: P*0 X").no_longer_needed() == ["P"]
-  expect compared("T: A; A: P", "T: P").no_longer_needed().is_empty()
+  expect unneeded("T: A P Q; A: P X", "T: A; A: P X") == [:part("Q")]
+  expect unneeded("T: P Q*0", "T: P*0 X") == [:part("P")]
+  expect unneeded("T: A; A: P", "T: P").is_empty()
 }
 
 test "a part that's now built is no longer bought, but is still needed" {
   expect effects("T: A", "T: A; A: P*2") == ["+1 A T", "-1 A T", "+2 P A"]
-  expect compared("T: A", "T: A; A: P*2").no_longer_needed().is_empty()
+  expect unneeded("T: A", "T: A; A: P*2").is_empty()
 }

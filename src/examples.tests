@@ -1,5 +1,7 @@
 // A short way for tests to write a parts list.
+import ./comparison { Comparison, compare }
 import ./quantity { Quantity }
+import ./replacements { Replacements }
 import ./revision { Line, Revision }
 
 // Reads "BIKE: WHEEL*2 FRAME; WHEEL: SPOKE*32". A part with no quantity is used once.
@@ -18,3 +20,13 @@ pub fn lines_of(outline: Str) -> List<Line> {
 }
 
 pub fn revision_of(outline: Str) -> Revision { Revision.of(lines_of(outline)) }
+
+// Compares two outlines. `replaced` is a table such as "OLD>NEW P>Q".
+pub fn compared(before: Str, after: Str, replaced: Str = "") -> Comparison {
+  rows = replaced.words().map(word => {
+    (old_number, some(new_number)) = word.cut('>') else panic("a replacement needs a >")
+    (copy old_number, copy new_number)
+  })
+
+  compare(revision_of(before), revision_of(after), Replacements.of(rows))
+}

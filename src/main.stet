@@ -4,16 +4,18 @@ import io
 import system
 import ./comparison
 import ./parts_list
+import ./replacements { Replacements }
 import ./report
 
 // Compares two revisions of a parts list, and tells moves from changes in what must be bought.
 // A parts list is a CSV file with the columns assembly, part and quantity.
 data Options {
-  before: cli.File,  // the old revision
-  after: cli.File,   // the new revision
+  before: cli.File,     // the old revision
+  after: cli.File,      // the new revision
+  replaced: cli.File?,  // the part numbers that replace others, with the columns old and new
 }
 
-Options is cli.Cli { before as "OLD", after as "NEW" }
+Options is cli.Cli { before as "OLD", after as "NEW", replaced as "REPLACEMENTS" }
 
 data Failure { exit_code: u8, message: Text }
 
@@ -25,7 +27,13 @@ fn load<T: Owned, E: Shown>(file: cli.File, parse: fn(Str) -> T fails E) -> T {
 fn run(options: Options) {
   before = load(options.before, text => parts_list.parse(text))
   after = load(options.after, text => parts_list.parse(text))
-  output = report.render(comparison.compare(before, after))
+  replaced = if options.replaced is some(file) {
+    load(file, text => replacements.parse(text))
+  } else {
+    Replacements.of([])
+  }
+
+  output = report.render(comparison.compare(before, after, replaced))
   io.with_stdout(add => add(output)) catch e {
     fail Failure { exit_code: 3, message: "the output is incomplete: {e.text()}" }
   }

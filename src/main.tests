@@ -9,6 +9,8 @@ fn with_files(scene: fn()) {
       ("old.csv", "assembly,part,quantity\nCART,AXLE,2\nCART,PIN,4\nCART,FLAG,1\nAXLE,WHEEL,2\n"),
       ("new.csv", "assembly,part,quantity\nCART,AXLE,2\nAXLE,WHEEL,2\nAXLE,PIN,2\n"),
       ("loop.csv", "assembly,part,quantity\nCART,AXLE,2\nAXLE,HUB,2\nHUB,AXLE,1\n"),
+      ("banner.csv", "assembly,part,quantity\nCART,AXLE,2\nCART,BANNER,1\nAXLE,WHEEL,2\n"),
+      ("replaced.csv", "old,new\nFLAG,BANNER\n"),
       ("typo.csv", "assembly,part,quantity\nCART,AXLE,two\n"),
     ],
     scene,
@@ -32,6 +34,17 @@ test "the report has the structure, the net change and the parts that are gone" 
     """
   with_files(() => {
     expect run_command("old.csv new.csv") == CommandResult { stdout: expected }
+  })
+}
+
+test "the third file is the replacements table" with scenarios {
+  with_files(() => {
+    expect run_command("old.csv banner.csv replaced.csv").stdout
+      .ends_with("No longer needed\n  FLAG (replaced by BANNER)\n  PIN\n")
+    expect run_command("old.csv banner.csv new.csv") == CommandResult {
+      exit_code: 1,
+      stderr: "bomdiff: new.csv: line 1: expected the columns old and new\n",
+    }
   })
 }
 

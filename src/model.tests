@@ -3,6 +3,7 @@
 import random
 import ./comparison
 import ./parts_list
+import ./replacements { Replacements }
 import ./report
 
 data Line { assembly: Text, part: Text, halves: Int }
@@ -60,10 +61,19 @@ fn csv_of(lines: [Line]) -> Text {
       .join("")
 }
 
-fn report_of(before: [Line], after: [Line]) -> Text {
-  report.render(
-    comparison.compare(parts_list.parse(csv_of(before)), parts_list.parse(csv_of(after)))
+// Any number may replace any other, so there are chains and loops.
+fn random_replacements(edit rng: random.Rng) -> List<(Text, Text)> {
+  numbers = shuffled_numbers(edit rng)
+  List.filled_by(
+    rng.below(8),
+    _ => (numbers[rng.below(numbers.size)], numbers[rng.below(numbers.size)]),
   )
+}
+
+fn report_of(before: [Line], after: [Line], replaced: [(Text, Text)]) -> Text {
+  old_revision = parts_list.parse(csv_of(before))
+  new_revision = parts_list.parse(csv_of(after))
+  report.render(comparison.compare(old_revision, new_revision, Replacements.of(replaced)))
 }
 
 fn used(lines: [Line], number: Str) -> Int {
@@ -114,8 +124,8 @@ fn net_changes_of(printed: Str) -> Map<Text, Listed> {
   listed
 }
 
-fn check_against_model(before: [Line], after: [Line]) {
-  printed = report_of(before, after)
+fn check_against_model(before: [Line], after: [Line], replaced: [(Text, Text)]) {
+  printed = report_of(before, after, replaced)
   listed = net_changes_of(printed)
   numbers = Set.of((before + after).map(line => line.part)).keys().sorted()
   expect listed.keys() == numbers.filter(number => bought(before, number) != bought(after, number))
@@ -133,7 +143,7 @@ test "what's printed adds up to the model's totals" (seed: u32) {
   var rng = random.new(seed)
   for _ in 0..10 {
     (before, after) = random_revisions(edit rng)
-    check_against_model(before, after)
+    check_against_model(before, after, random_replacements(edit rng))
   }
 }
 
@@ -141,9 +151,11 @@ test "the order of the rows makes no difference" (seed: u32) {
   var rng = random.new(seed)
   for _ in 0..10 {
     (before, after) = random_revisions(edit rng)
+    replaced = random_replacements(edit rng)
     var shuffled_before = copy before, shuffled_after = copy after
     rng.shuffle(edit shuffled_before)
     rng.shuffle(edit shuffled_after)
-    expect report_of(shuffled_before, shuffled_after) == report_of(before, after)
+    expect report_of(shuffled_before, shuffled_after, replaced.reversed())
+      == report_of(before, after, replaced)
   }
 }

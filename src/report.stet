@@ -3,13 +3,14 @@ import ./comparison { Account, Change, Comparison, Item, Row, Usage }
 import ./pairing { PlaceId }
 import ./quantity { Quantity }
 import ./revision { Revision }
+import ./substitutions { Difference, Substitution }
 
 pub fn render(comparison: Comparison) -> Text {
   title = "{comparison.before.product} -> {comparison.after.product}\n"
   title
     + section("Structural changes", structural_changes(comparison))
     + section("Net change per finished unit", net_changes(comparison))
-    + section("No longer needed", comparison.no_longer_needed())
+    + section("No longer needed", unneeded_parts(comparison))
 }
 
 fn section(heading: Str, lines: [Text]) -> Text {
@@ -29,7 +30,16 @@ fn item_name(comparison: Comparison, item: Item) -> Text {
 }
 
 // The kinds of structural change, in the order that they're printed.
-type Kind = now_bought | now_built | added | removed | quantity | moved | split_up | regrouped
+type Kind =
+  | now_bought
+  | now_built
+  | added
+  | removed
+  | quantity
+  | moved
+  | split_up
+  | regrouped
+  | replaced
 
 data Entry { kind: Kind, text: Text }
 
@@ -44,6 +54,7 @@ fn structural_changes(comparison: Comparison) -> List<Text> {
     })
   }
 
+  entries.append(comparison.substitutions.all.map(found => substitution_entry(comparison, found)))
   entries.sort_by(entry => Int(entry.kind))
   entries.map(entry => "{entry.kind.name.replace("_", " ").pad_end(10)}  {entry.text}")
 }
@@ -81,8 +92,24 @@ fn assembly_entries(comparison: Comparison, account: Account) -> List<Entry> {
       :quantity
     },
     text: "{change.amount.signed()} {item_name(comparison, account.item)} "
-      + explanation(comparison, change),
+      + explanation(comparison, account.item, change),
   })
+}
+
+fn substitution_entry(comparison: Comparison, found: Substitution) -> Entry {
+  place = found.losses[0].place
+  is_in_place = (found.losses + found.gains).all(difference => difference.place == place)
+  losses = amounts_text(comparison, found.losses, names_places: not is_in_place)
+  gains = amounts_text(comparison, found.gains, names_places: not is_in_place)
+  location = if is_in_place { " in {place_name(comparison, place)}" } else { "" }
+  Entry { kind: :replaced, text: "{losses} by {gains}{location}" }
+}
+
+fn amounts_text(comparison: Comparison, differences: [Difference], names_places: Bool) -> Text {
+  in_words(differences.map(difference => {
+    amount = "{difference.amount.abs()} {difference.number}"
+    if names_places { "{amount} in {place_name(comparison, difference.place)}" } else { amount }
+  }))
 }
 
 fn make_or_buy_entries(comparison: Comparison, number: Str) -> List<Entry> {
@@ -103,18 +130,33 @@ fn net_changes(comparison: Comparison) -> List<Text> {
     net = account.new_total.minus(account.old_total)
     lines.push("{number}: {net.signed()} ({account.old_total} -> {account.new_total})")
     for change in account.changes {
-      lines.push("    {change.amount.signed()} {explanation(comparison, change)}")
+      lines.push("    {change.amount.signed()} {explanation(comparison, account.item, change)}")
     }
   }
 
   lines
 }
 
-fn explanation(comparison: Comparison, change: Change) -> Text {
+fn unneeded_parts(comparison: Comparison) -> List<Text> {
+  comparison.no_longer_needed().map(account => {
+    name = item_name(comparison, account.item)
+    successors = account.changes.flat_map(change => comparison.counterparts(account.item, change))
+    if successors.is_empty() { return name }
+    "{name} (replaced by {in_words(Set.of(successors).keys().sorted())})"
+  })
+}
+
+fn explanation(comparison: Comparison, item: Item, change: Change) -> Text {
   var text = "in {row_text(comparison, change.row)}"
   moved = change.row.difference().minus(change.amount)
   if not moved.is_zero() {
     text.add(", besides {moved.abs()} moved {if moved.is_negative() { "out" } else { "in" }}")
+  }
+
+  counterparts = comparison.counterparts(item, change)
+  if not counterparts.is_empty() {
+    relation = if change.amount.is_negative() { "replaced by" } else { "replacing" }
+    text.add(", {relation} {in_words(counterparts)}")
   }
 
   text
@@ -127,4 +169,10 @@ fn row_text(comparison: Comparison, row: Row) -> Text {
 fn usage_text(usage: Usage) -> Text {
   if usage.each.is_zero() or usage.count == Quantity.whole(1) { return "{usage.each}" }
   "{usage.count} x {usage.each}"
+}
+
+// Joins names as in "A, B and C".
+fn in_words(names: [Text]) -> Text {
+  last = names.last() else panic("there's something to name")
+  if names.size == 1 { last } else { "{names[..names.size - 1].join(", ")} and {last}" }
 }

@@ -1,11 +1,8 @@
-import ./comparison { compare }
-import ./examples { revision_of }
+import ./examples { compared }
 
-fn compared(before: Str, after: Str) -> Comparison {
-  compare(revision_of(before), revision_of(after))
+fn structure(before: Str, after: Str, replaced: Str = "") -> List<Text> {
+  structural_changes(compared(before, after, replaced))
 }
-
-fn structure(before: Str, after: Str) -> List<Text> { structural_changes(compared(before, after)) }
 
 test "identical revisions" {
   expect render(compared("T: A; A: P", "A: P; T: A")) == """
@@ -55,4 +52,46 @@ test "each net change is explained place by place" {
     "X: +1 (2 -> 3)",
     "    +1 in A (2 x 1 -> 3 x 1)",
   ]
+}
+
+test "a substitution is named in every section" {
+  swapped = compared("T: P*4", "T: Q*2", "P>Q")
+  expect structural_changes(swapped) == ["replaced    4 P by 2 Q in T"]
+  expect net_changes(swapped) == [
+    "P: -4 (4 -> 0)",
+    "    -4 in T (4 -> 0), replaced by Q",
+    "Q: +2 (0 -> 2)",
+    "    +2 in T (0 -> 2), replacing P",
+  ]
+  expect unneeded_parts(swapped) == ["P (replaced by Q)"]
+}
+
+test "a part that's replaced in one assembly may still be needed in another" {
+  swapped = compared("T: A P; A: X P", "T: A P; A: X Q", "P>Q")
+  expect structural_changes(swapped) == ["replaced    1 P by 1 Q in A"]
+  expect unneeded_parts(swapped).is_empty()
+}
+
+test "several parts can replace one, and one can replace several" {
+  expect structure("T: P", "T: Q R*2", "P>Q P>R") == ["replaced    1 P by 1 Q and 2 R in T"]
+  expect structure("T: P Q", "T: R", "P>R Q>R") == ["replaced    1 P and 1 Q by 1 R in T"]
+  expect structure("T: P Q", "T: R S", "P>R Q>S")
+    == ["replaced    1 P by 1 R in T", "replaced    1 Q by 1 S in T"]
+}
+
+test "a substitution may cross assemblies, skip a number, or replace a whole assembly" {
+  expect structure("T: A P; A: X", "T: A; A: X R", "P>Q Q>R")
+    == ["replaced    1 P in T by 1 R in A"]
+  expect structure("T: A; A: X", "T: KIT", "A>KIT")
+    == ["removed     -1 assembly A in T (1 -> 0), replaced by KIT", "replaced    1 A by 1 KIT in T"]
+}
+
+test "a row of the table that wasn't acted on isn't reported" {
+  expect structure("T: P Q", "T: Q", "P>Q").is_empty()
+  expect structure("T: Q", "T: P", "P>Q").is_empty()
+}
+
+test "a move leaves a substituted line alone if another line will do" {
+  expect structure("T: A B C; A: X P; B: Y; C: Z P", "T: A B C; A: X Q; B: Y P; C: Z", "P>Q")
+    == ["moved       1 P from C to B", "replaced    1 P by 1 Q in A"]
 }

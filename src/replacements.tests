@@ -1,0 +1,14 @@
+test "a chain of replacements is followed, forward only" {
+  rows = parse("Old,New\nA,B\nB,D\nB,C\n")
+  expect rows.successors("A") == ["B", "C", "D"]
+  expect rows.successors("D").is_empty()
+}
+
+test "numbers that replace each other are interchangeable" {
+  rows = parse("old,new\nA,B\nB,A\nC,C\n")
+  expect rows.successors("A") == ["B"] and rows.successors("B") == ["A"]
+  expect rows.successors("C").is_empty()
+}
+
+expect parse("from,to\nA,B\n") fails Mistake { line: 1, .. }
+expect parse("old,new\nA,B\nC,\n") fails Mistake { line: 3, .. }
