@@ -49,7 +49,7 @@ pub fn compare(
   take after: Revision,
   replacements: Replacements,
 ) -> Comparison {
-  places = pairing.pair_assemblies(before, after)
+  places = pairing.pair_assemblies(before, after, replacements)
   rows = rows_by_item(before, after, places)
 
   // Moves are settled before substitutions. So that a move doesn't take a line that a substitution

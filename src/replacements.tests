@@ -10,5 +10,11 @@ test "numbers that replace each other are interchangeable" {
   expect rows.successors("C").is_empty()
 }
 
+test "linked numbers are one family" {
+  rows = parse("old,new\nA,B\nC,D\nC,B\nE,F\n")
+  expect rows.family("A") == rows.family("D") and rows.family("A") != rows.family("F")
+  expect rows.family("G") == "G"
+}
+
 expect parse("from,to\nA,B\n") fails Mistake { line: 1, .. }
 expect parse("old,new\nA,B\nC,\n") fails Mistake { line: 3, .. }

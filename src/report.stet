@@ -20,7 +20,17 @@ fn section(heading: Str, lines: [Text]) -> Text {
   text
 }
 
-fn place_name(comparison: Comparison, place: PlaceId) -> Text { comparison.places[place].number() }
+// A number may mean one assembly in the old revision and another in the new, so say which.
+fn place_name(comparison: Comparison, id: PlaceId) -> Text {
+  place = comparison.places[id]
+  match (place.before, place.after) {
+    (some(before), some(after)) if before != after and id != pairing.product =>
+      "{after} (was {before})"
+    (some(before), none) if comparison.after.is_assembly(before) => "{before} (old)"
+    (none, some(after)) if comparison.before.is_assembly(after) => "{after} (new)"
+    else => place.number()
+  }
+}
 
 fn item_name(comparison: Comparison, item: Item) -> Text {
   match item {
@@ -31,6 +41,7 @@ fn item_name(comparison: Comparison, item: Item) -> Text {
 
 // The kinds of structural change, in the order that they're printed.
 type Kind =
+  | renumbered
   | now_bought
   | now_built
   | added
@@ -44,7 +55,7 @@ type Kind =
 data Entry { kind: Kind, text: Text }
 
 fn structural_changes(comparison: Comparison) -> List<Text> {
-  var entries = List<Entry>()
+  var entries = renumbering_entries(comparison)
   for account in comparison.accounts {
     entries.append(move_entries(comparison, account))
     entries.append(regrouping_entries(comparison, account))
@@ -57,6 +68,18 @@ fn structural_changes(comparison: Comparison) -> List<Text> {
   entries.append(comparison.substitutions.all.map(found => substitution_entry(comparison, found)))
   entries.sort_by(entry => Int(entry.kind))
   entries.map(entry => "{entry.kind.name.replace("_", " ").pad_end(10)}  {entry.text}")
+}
+
+// The title already has the product's numbers.
+fn renumbering_entries(comparison: Comparison) -> List<Entry> {
+  comparison.places[pairing.product + 1..].filter_map(place => {
+    (before, after) = (try place.before, try place.after)
+    if before == after {
+      none
+    } else {
+      Entry { kind: :renumbered, text: "{before} is now {after}" }
+    }
+  })
 }
 
 fn move_entries(comparison: Comparison, account: Account) -> List<Entry> {

@@ -95,3 +95,13 @@ test "a move leaves a substituted line alone if another line will do" {
   expect structure("T: A B C; A: X P; B: Y; C: Z P", "T: A B C; A: X Q; B: Y P; C: Z", "P>Q")
     == ["moved       1 P from C to B", "replaced    1 P by 1 Q in A"]
 }
+
+test "a renumbered assembly goes by both numbers" {
+  expect structure("T: A B; A: P; B: Q", "U: B; B: Q C; C: P")
+    == ["renumbered  A is now C", "moved       1 assembly C (was A) from U to B"]
+}
+
+test "a number that's reused says which assembly it means" {
+  expect structure("T: A; A: P", "T: A B; A: Q; B: P")
+    == ["renumbered  A is now B", "added       +1 assembly A (new) in T (0 -> 1)"]
+}
