@@ -147,6 +147,25 @@ test "what's printed adds up to the model's totals" (seed: u32) {
   }
 }
 
+test "renumbering the assemblies changes nothing that's bought" (seed: u32) {
+  var rng = random.new(seed)
+  for _ in 0..10 {
+    (before, _) = random_revisions(edit rng)
+    numbers = Set.of(before.map(line => line.assembly)).keys().filter(number => number != "TOP")
+    var others = numbers + ["V", "W", "X"]
+    rng.shuffle(edit others)
+    renamed = Map.of_pairs(List.filled_by(numbers.size, at => (numbers[at], others[at])))
+    after = before.map(line => Line {
+      assembly: renamed.get(line.assembly) else line.assembly,
+      part: renamed.get(line.part) else line.part,
+      halves: line.halves,
+    })
+
+    printed = report_of(before, after, random_replacements(edit rng))
+    expect net_changes_of(printed).is_empty() and section_of(printed, "No longer needed").is_empty()
+  }
+}
+
 test "the order of the rows makes no difference" (seed: u32) {
   var rng = random.new(seed)
   for _ in 0..10 {

@@ -1,5 +1,8 @@
 // Decides which assembly of the new revision continues which of the old. The pairing shapes how a
 // change is described, but any pairing gives the same net change.
+import graph
+import ./likeness { Member, Profile }
+import ./quantity { Quantity }
 import ./replacements { Replacements }
 import ./revision { Revision }
 
@@ -31,7 +34,9 @@ pub fn pair_assemblies(
   // The strongest evidence comes first.
   pairs.add_if_free(before.product, after.product)
   pairs.add_unchanged()
+  pairs.add_edited(replacements)
   pairs.add_renumbered_copies()
+  pairs.add_alike(replacements)
   pairs.add_by_number_alone(replacements)
 
   var places = before.bottom_up.map(number => Place {
@@ -83,6 +88,30 @@ fn Side.free_inside(self, assembly: Str) -> List<Text> {
     .sorted_by(number => (contents[number].text(), copy number))
 }
 
+// What the assembly holds. A subassembly with a partner is one member, under its new number.
+// Any other is looked through, since it may be only a regrouping.
+fn Side.profile(self, assembly: Text, replacements: Replacements, is_old: Bool) -> Profile {
+  var members = Set<Member>(), lines = Set<(Member, Quantity)>()
+  opened = graph.reachable(
+    [assembly],
+    outer => @revision.assemblies[outer].keys().filter(number => @is_free(number)),
+  )
+  for outer in opened {
+    for number, quantity in @revision.assemblies[outer] {
+      if @is_free(number) { continue }
+      member: Member = match @partners.get(number) {
+        some(partner) => :assembly(if is_old { partner } else { number })
+        none => :part(replacements.family(number))
+      }
+
+      if outer == assembly { lines.add((member, quantity)) }
+      members.add(member)
+    }
+  }
+
+  Profile { members, lines }
+}
+
 type Pairs { before: Side, after: Side }
 
 // Does nothing unless both are assemblies without a partner.
@@ -96,6 +125,35 @@ fn Pairs.add_unchanged(edit self) {
   for number in @before.free() {
     if @after.shapes.get(number) == @before.shapes[number] { @add_if_free(number, number) }
   }
+}
+
+// An edited assembly keeps its number if its contents bear that out. They don't if each side has
+// an exact copy under another number, as when two numbers are swapped.
+fn Pairs.add_edited(edit self, replacements: Replacements) {
+  old_shapes = Set.of(@before.free().map(number => @before.shapes[number]))
+  new_shapes = Set.of(@after.free().map(number => @after.shapes[number]))
+  kept = @before.free().filter(number => {
+    if not @after.is_free(number) { return false }
+    is_swapped = new_shapes.has(@before.shapes[number]) and old_shapes.has(@after.shapes[number])
+    not is_swapped and @has_kept_contents(number, replacements)
+  })
+
+  for number in kept { @add_if_free(number, number) }
+}
+
+fn Pairs.has_kept_contents(self, number: Text, replacements: Replacements) -> Bool {
+  old_lines = Set.of(@before.revision.assemblies[number].keys())
+  new_lines = Set.of(@after.revision.assemblies[number].keys())
+  mostly_overlap(old_lines, new_lines)
+    or mostly_overlap(
+      @before.profile(number, replacements, is_old: true).members,
+      @after.profile(number, replacements, is_old: false).members,
+    )
+}
+
+// Whether more than half of the smaller set is in the larger.
+fn mostly_overlap<T: Key + Copy>(a: Set<T>, b: Set<T>) -> Bool {
+  2 * a.count(item => b.has(item)) > min(a.size, b.size)
 }
 
 // Several assemblies may have one shape, so look inside the pairs that are known before looking
@@ -119,6 +177,16 @@ fn Pairs.add_same_shapes(edit self, old_numbers: [Text], new_numbers: [Text]) {
     edit candidates = waiting.get(@before.shapes[number]) else continue
     if candidates.pop() is some(partner) { @add_if_free(number, partner) }
   }
+}
+
+fn Pairs.add_alike(edit self, replacements: Replacements) {
+  (old_numbers, new_numbers) = (@before.free(), @after.free())
+  matches = likeness.best_matches(
+    old_numbers.map(number => @before.profile(number, replacements, is_old: true)),
+    new_numbers.map(number => @after.profile(number, replacements, is_old: false)),
+  )
+
+  for (before, after) in matches { @add_if_free(old_numbers[before], new_numbers[after]) }
 }
 
 fn Pairs.add_by_number_alone(edit self, replacements: Replacements) {

@@ -36,3 +36,32 @@ test "with nothing in common, the number or the table decides" {
   expect paired("T: A; A: P", "T: A; A: Q") == ""
   expect paired("T: A; A: P", "T: B; B: Q", "A>B") == "A>B"
 }
+
+test "a renumbered assembly may be edited, if more than half of it is the same" {
+  expect paired("T: A; A: P Q R", "T: B; B: P Q S") == "A>B"
+  expect paired("T: A; A: P SCREW", "T: B; B: Q SCREW") == "A> >B"
+}
+
+test "the most alike are paired first, and the other takes its second choice" {
+  expect paired("T: A B; A: P Q R S1; B: P Q R S2 S3", "T: X Y; X: P Q R S2 S3 S4; Y: P Q S1 Z1 Z2")
+    == "B>X A>Y"
+  expect paired("T: A B; A: P Q R S; B: P Q R S Z", "T: X Y; X: P Q R S Z Z1; Y: P Q S Z2 Z3")
+    == "B>X A>Y"
+}
+
+test "an assembly isn't confused with its main subassembly" {
+  expect paired("T: A; A: S X; S: P Q R", "T: B; B: C Y; C: P Q R X") == "A>B S>C"
+}
+
+test "an edited assembly keeps its number, even beside a copy of what it was" {
+  expect paired("T: A; A: P Q R", "T: A B; A: P Q R S; B: P Q R") == ">B"
+}
+
+test "an assembly keeps its number when its contents are grouped or its bulk moves away" {
+  expect paired("T: A; A: P Q R S", "T: A; A: B C; B: P Q R; C: S") == ">B >C"
+  expect paired("T: A B; A: S X; B: Y; S: P Q R Z", "T: A B; A: X; B: S Y; S: P Q R Z") == ""
+}
+
+test "a reused number doesn't hold an edited assembly back" {
+  expect paired("T: A; A: P Q R", "T: A B; A: X Y; B: P Q R S") == ">A A>B"
+}

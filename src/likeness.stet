@@ -1,0 +1,79 @@
+// Matches assemblies whose contents are alike but not identical.
+import ./quantity { Quantity }
+
+// Something in an assembly, named so that it's the same in both revisions.
+pub type Member = part(Text) | assembly(Text)
+
+pub data Profile {
+  members: Set<Member>,            // What it holds, directly or further down.
+  lines: Set<(Member, Quantity)>,  // What it holds directly.
+}
+
+data Candidate { score: Int, before: Size, after: Size }
+
+// Returns positions in `before` and `after`, with each used at most once. Two profiles can match if
+// they share more than half of their members, and the most alike are matched first.
+pub fn best_matches(before: [Profile], after: [Profile]) -> List<(Size, Size)> {
+  var pool = Pool.of(after), queue = Heap<Candidate>(), matches = List<(Size, Size)>()
+  for at, profile in before {
+    if pool.best_for(at, profile) is some(candidate) { queue.push(candidate, goes_first) }
+  }
+
+  // The queue has just one candidate for each profile, since there may be too many to list.
+  while queue.pop(goes_first) is some(candidate) {
+    if not pool.is_taken[candidate.after] {
+      pool.is_taken[candidate.after] = true
+      matches.push((candidate.before, candidate.after))
+    } else if pool.best_for(candidate.before, before[candidate.before]) is some(next_best) {
+      queue.push(next_best, goes_first)
+    }
+  }
+
+  matches
+}
+
+fn goes_first(a: Candidate, b: Candidate) -> Bool {
+  (-a.score, a.before, a.after) < (-b.score, b.before, b.after)
+}
+
+const all_alike = 1_000_000
+
+// The share of two sets' items that's in both, from 0 to `all_alike`.
+fn share(in_both: Int, first_size: Int, second_size: Int) -> Int {
+  if first_size + second_size == 0 { return all_alike }
+  2 * in_both * all_alike / (first_size + second_size)
+}
+
+// The new revision's profiles, indexed by their members.
+type Pool { profiles: [Profile], holders: Map<Member, List<Size>>, is_taken: List<Bool> }
+
+fn Pool.of(profiles: [Profile]) -> Pool {
+  var holders = Map<Member, List<Size>>()
+  for at, profile in profiles {
+    for member in profile.members { holders.get_or_insert(member, []).push(at) }
+  }
+
+  Pool { profiles, holders, is_taken: List.filled(profiles.size, false) }
+}
+
+fn Pool.best_for(self, before: Size, profile: Profile) -> Candidate? {
+  var in_both = List.filled(@profiles.size, 0), best: Candidate? = none
+  for member in profile.members {
+    holders = @holders.get(member) else continue
+    for after in holders { in_both[after] += 1 }
+  }
+
+  for after, other in @profiles {
+    if in_both[after] == 0 or @is_taken[after] { continue }
+    by_members = share(in_both[after], profile.members.size, other.members.size)
+    if by_members <= all_alike / 2 { continue }
+
+    // The lines tell an assembly from its main subassembly, and from a variant of another size.
+    same_lines = profile.lines.count(line => other.lines.has(line))
+    score = by_members + share(same_lines, profile.lines.size, other.lines.size)
+    if best is some(earlier) and earlier.score >= score { continue }
+    best = Candidate { score, before, after }
+  }
+
+  best
+}
