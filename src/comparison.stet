@@ -9,6 +9,20 @@ import ./substitutions { Difference, Substitutions }
 // A number that's bought in one revision and built in the other is two items.
 pub type Item = part(Text) | assembly(PlaceId)
 
+pub fn Item.old_number(self, places: [Place]) -> Text {
+  match self {
+    :part(number) => number
+    :assembly(place) => places[place].before else panic("the old revision has the item")
+  }
+}
+
+pub fn Item.new_number(self, places: [Place]) -> Text {
+  match self {
+    :part(number) => number
+    :assembly(place) => places[place].after else panic("the new revision has the item")
+  }
+}
+
 // A finished unit has `count` of some assembly, and `each` of an item goes into each of them.
 pub data Usage { count: Quantity = Quantity.whole(0), each: Quantity = Quantity.whole(0) }
 
@@ -61,6 +75,7 @@ pub fn compare(
   )
   likely = substitutions.find_in_place(unsettled, replacements)
   accounts = rows.map(((item, its_rows)) => settle(item, its_rows, row => {
+    if row.difference().is_zero() { return false }
     not likely.counterparts_of(difference_of(places, item, row.place, row.difference())).is_empty()
   }))
 
@@ -79,12 +94,7 @@ pub fn compare(
 
 // A renumbered assembly is lost under its old number, and gained under its new one.
 fn difference_of(places: [Place], item: Item, place: PlaceId, amount: Quantity) -> Difference {
-  number = match item {
-    :part(part) => part[..]
-    :assembly(inner) if amount.is_negative() => places[inner].before else panic("it was there")
-    :assembly(inner) => places[inner].number()
-  }
-
+  number = if amount.is_negative() { item.old_number(places) } else { item.new_number(places) }
   Difference { number, place, amount }
 }
 

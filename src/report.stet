@@ -3,6 +3,7 @@ import ./comparison { Account, Change, Comparison, Item, Row, Usage }
 import ./pairing { PlaceId }
 import ./quantity { Quantity }
 import ./revision { Revision }
+import ./splits
 import ./substitutions { Difference, Substitution }
 
 pub fn render(comparison: Comparison) -> Text {
@@ -42,20 +43,22 @@ fn item_name(comparison: Comparison, item: Item) -> Text {
 // The kinds of structural change, in the order that they're printed.
 type Kind =
   | renumbered
+  | split
+  | merged
   | now_bought
   | now_built
   | added
   | removed
   | quantity
   | moved
-  | split_up
+  | divided
   | regrouped
   | replaced
 
 data Entry { kind: Kind, text: Text }
 
 fn structural_changes(comparison: Comparison) -> List<Text> {
-  var entries = renumbering_entries(comparison)
+  var entries = renumbering_entries(comparison) + split_entries(comparison)
   for account in comparison.accounts {
     entries.append(move_entries(comparison, account))
     entries.append(regrouping_entries(comparison, account))
@@ -82,6 +85,19 @@ fn renumbering_entries(comparison: Comparison) -> List<Entry> {
   })
 }
 
+fn split_entries(comparison: Comparison) -> List<Entry> {
+  var entries = List<Entry>()
+  for split in splits.find_splits(comparison) {
+    entries.push(Entry { kind: :split, text: "{split.whole} into {in_words(split.pieces)}" })
+  }
+
+  for merge in splits.find_merges(comparison) {
+    entries.push(Entry { kind: :merged, text: "{in_words(merge.pieces)} into {merge.whole}" })
+  }
+
+  entries
+}
+
 fn move_entries(comparison: Comparison, account: Account) -> List<Entry> {
   item = item_name(comparison, account.item)
   account.moves.chunks_by(move => move.source).map(moves => {
@@ -92,7 +108,7 @@ fn move_entries(comparison: Comparison, account: Account) -> List<Entry> {
     }
 
     shares = moves.map(move => "{move.amount} to {place_name(comparison, move.target)}")
-    Entry { kind: :split_up, text: "{item} from {source}: {shares.join(", ")}" }
+    Entry { kind: :divided, text: "{item} from {source}: {shares.join(", ")}" }
   })
 }
 

@@ -22,7 +22,7 @@ test "identical revisions" {
 
 test "a move, and a part that's shared out among several assemblies" {
   expect structure("T: A B P*8 Q; A: X; B: Y", "T: A B; A: X P*5 Q; B: Y P*3")
-    == ["moved       1 Q from T to A", "split up    P from T: 5 to A, 3 to B"]
+    == ["moved       1 Q from T to A", "divided     P from T: 5 to A, 3 to B"]
 }
 
 test "assemblies that come, go and change in number" {
@@ -104,4 +104,19 @@ test "a renumbered assembly goes by both numbers" {
 test "a number that's reused says which assembly it means" {
   expect structure("T: A; A: P", "T: A B; A: Q; B: P")
     == ["renumbered  A is now B", "added       +1 assembly A (new) in T (0 -> 1)"]
+}
+
+test "a split and a merge" {
+  whole = "T: A; A: P Q"
+  pieces = "T: A B; A: P; B: Q"
+  expect structure(whole, pieces) == [
+    "split       A into A and B",
+    "added       +1 assembly B in T (0 -> 1)",
+    "moved       1 Q from A to B",
+  ]
+  expect structure(pieces, whole) == [
+    "merged      A and B into A",
+    "removed     -1 assembly B in T (1 -> 0)",
+    "moved       1 Q from B to A",
+  ]
 }
