@@ -8,7 +8,7 @@ import ./replacements { Replacements }
 import ./report
 
 // Compares two revisions of a parts list, and tells moves from changes in what must be bought.
-// A parts list is a CSV file with the columns assembly, part and quantity.
+// A parts list is a CSV file with the columns part, quantity, and level or assembly.
 data Options {
   before: cli.File,     // the old revision
   after: cli.File,      // the new revision

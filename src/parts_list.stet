@@ -1,13 +1,19 @@
-// Reads a revision from a CSV file.
-import ./revision { Line, Revision }
+// Reads a revision from a CSV file, in either of the two usual layouts.
+import ./quantity { Quantity }
+import ./revision { Contents, Line, Revision }
 import ./sheet { Mistake, Sheet }
 
 pub fn parse(text: Str) -> Revision {
   var rows = Sheet.open(text)
-  if not rows.has_columns(["assembly", "part", "quantity"]) {
-    fail Mistake { line: 1, message: "expected the columns assembly, part and quantity" }
-  }
 
+  // An indented export may name each row's assembly too. It repeats the rows of a shared
+  // subassembly, so reading it by assembly would count them twice.
+  if rows.has_columns(["level", "part", "quantity"]) { return read_indented(edit rows) }
+  if rows.has_columns(["assembly", "part", "quantity"]) { return read_by_assembly(edit rows) }
+  fail Mistake { line: 1, message: "expected the columns part, quantity, and level or assembly" }
+}
+
+fn read_by_assembly(edit rows: Sheet) -> Revision {
   var lines = List<Line>()
   while rows.next() {
     lines.push(Line {
@@ -18,4 +24,75 @@ pub fn parse(text: Str) -> Revision {
   }
 
   Revision.of(lines)
+}
+
+// One row of an indented list, with the lines that are directly below it.
+data Listing { number: Text, line_number: Int, lines: List<Line> = [] }
+
+fn read_indented(edit rows: Sheet) -> Revision {
+  listings = read_listings(edit rows).filter(listing => not listing.lines.is_empty())
+
+  // A subassembly that's used in several places may be spelled out in each, but counts once.
+  var firsts = Map<Text, Listing>()
+  for listing in listings {
+    first = firsts.get_or_insert(listing.number, listing)
+    if contents_of(first) == contents_of(listing) { continue }
+
+    // An assembly that's listed inside itself can't agree with itself, and the loop is the cause.
+    _ = Revision.of(listings.flat_map(each => each.lines))
+    fail Mistake {
+      line: listing.line_number,
+      message: "assembly {listing.number} has other contents on line {first.line_number}",
+    }
+  }
+
+  Revision.of(firsts.values().flat_map(listing => listing.lines))
+}
+
+fn contents_of(listing: Listing) -> Contents {
+  var contents = Contents()
+  for line in listing.lines {
+    revision.add_quantity(edit contents, line.part, line.quantity)
+  }
+
+  contents
+}
+
+fn read_listings(edit rows: Sheet) -> List<Listing> {
+  if not rows.next() { return [] }
+  top_level = level_of(rows)
+  if not rows.cell("quantity").is_empty() and rows.quantity() != Quantity.whole(1) {
+    fail rows.mistake("the first row is the finished product, so its quantity must be 1 or empty")
+  }
+
+  var listings: List<Listing> = [
+    Listing { number: rows.part_number("part"), line_number: rows.line() },
+  ]
+  var path: List<Size> = [0]  // The listings from the product down to the latest row.
+  while rows.next() {
+    depth = level_of(rows) - top_level
+    if depth < 1 {
+      fail rows.mistake("only the first row, the finished product, can be at the top level")
+    }
+
+    if depth > path.size {
+      fail rows.mistake("this row is more than one level below the one before")
+    }
+
+    path.truncate(depth)
+
+    part = rows.part_number("part")
+    edit parent = listings[path[depth - 1]]
+    parent.lines.push(Line { assembly: parent.number, part, quantity: rows.quantity() })
+    path.push(listings.size)
+    listings.push(Listing { number: part, line_number: rows.line() })
+  }
+
+  listings
+}
+
+fn level_of(rows: Sheet) -> Int {
+  written = rows.cell("level")
+  if written.to_int() is some(level) and level >= 0 { return level }
+  fail rows.mistake("expected a level such as 0 or 2, but found \"{written}\"")
 }

@@ -1,3 +1,4 @@
+import tasks
 import ./examples { revision_of }
 
 fn refusal_of(text: Str) -> Text {
@@ -27,4 +28,52 @@ test "a mistake is reported with its line" {
 test "a file that isn't a parts list is refused" {
   expect refusal_of(each("", "part,quantity\nA,1\n")).starts_with("line 1: expected the columns")
   expect refusal_of("assembly,part,quantity\n") == "there are no parts in the list"
+}
+
+// Rows are given with spaces between them.
+fn indented(rows: Str) -> Text { "level,part,quantity\n{rows.replace(" ", "\n")}" }
+
+test "an indented list is the same revision as one by assembly" {
+  expected = revision_of("T: A*2 P; A: S Q*3; S: R*0.5")
+  expect parse(indented("0,T, 1,A,2 2,S,1 3,R,0.5 2,Q,3 1,P,1")).assemblies == expected.assemblies
+  expect parse(indented("1,T,1 2,P,1 2,A,2 3,Q,3 3,S,1 4,R,0.5")).assemblies == expected.assemblies
+}
+
+test "a shared subassembly is spelled out once or every time" {
+  rows = each(
+    "0,T, 1,S,2 2,P,3 1,A,1 2,S,1",
+    "0,T, 1,S,2 1,A,1 2,S,1 3,P,3",
+    "0,T, 1,S,2 2,P,3 1,A,1 2,S,1 3,P,1 3,P,2.0",
+  )
+  expect parse(indented(rows)).total("P").text() == "9"
+  expect parse("level,assembly,part,quantity\n0,,T,\n1,T,S,1\n2,S,P,3\n1,T,S,1\n2,S,P,3")
+      .total("P")
+      .text()
+    == "6"
+}
+
+test "an assembly that's indented below itself is a loop" {
+  expect refusal_of(indented(each("0,T, 1,A,1 2,B,1 3,A,1", "0,T, 1,A,1 2,B,1 3,A,1 4,P,1")))
+    == "assembly A contains itself: A -> B -> A"
+}
+
+test "mistakes in an indented list" {
+  expect refusal_of(indented("0,T, 1,S,1 2,P,3 1,S,1 2,P,4"))
+    == "line 5: assembly S has other contents on line 3"
+  expect refusal_of(indented("0,T, 2,P,1")).starts_with("line 3: this row is more than one level")
+  expect refusal_of(indented("1,A,1 2,P,1 1,B,1")).starts_with("line 4: only the first row")
+  expect refusal_of(indented("0,T,2 1,P,1")).starts_with("line 2: the first row is the finished")
+  expect refusal_of(indented("0,T, {each("-1", "1.1", "")},P,1"))
+    .starts_with("line 3: expected a level")
+  expect refusal_of(indented(each("", "0,T,"))) == "there are no parts in the list"
+}
+
+test "a damaged file is read or refused, without a panic or a hang" (position: u16, new_byte: u8?) {
+  var input = indented("0,T, 1,\"S\",2 2,P,0.5 1,A,1 2,S,1 3,P,0.5").into_bytes()
+  at = Int(position) % input.size
+  if new_byte is some(byte) { input[at] = byte } else { input.truncate(at) }
+  _ = tasks.isolated(
+    limits: tasks.Limits { cpu: :total(1s), memory: 1 << 28 },
+    () => refusal_of(input.utf8_lossy()),
+  )
 }

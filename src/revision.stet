@@ -49,7 +49,7 @@ pub fn Revision.total(self, number: Str) -> Quantity { @totals.get(number) else 
 
 pub fn Revision.is_assembly(self, number: Str) -> Bool { @assemblies.has(number) }
 
-fn add_quantity(edit quantities: Map<Text, Quantity>, number: Str, more: Quantity) {
+pub fn add_quantity(edit quantities: Map<Text, Quantity>, number: Str, more: Quantity) {
   edit quantity = quantities.get_or_insert(number, Quantity.whole(0))
   quantity = quantity.plus(more)
 }
