@@ -18,11 +18,10 @@ expect_text() {
   grep -qF -- "$2" "$1" || { echo "expected '$2' in $1, but got: $(head -c 2000 "$1")"; exit 1; }
 }
 
-printf 'assembly,part,quantity\nCART,AXLE,2\nCART,PIN,4\nAXLE,WHEEL,2\n' > old.csv
-printf 'assembly,part,quantity\nCART,AXLE,2\nAXLE,PIN,2\nAXLE,WHEEL,3\n' > new.csv
-expect_exit 0 "$PROGRAM" old.csv new.csv
-expect_text out '4 PIN from CART to AXLE'
-expect_text out 'WHEEL: +2 (4 -> 6)'
+examples=$(dirname "$0")/../examples
+cp "$examples/bike-a.csv" old.csv
+expect_exit 0 "$PROGRAM" old.csv "$examples/bike-b.csv" "$examples/replacements.csv"
+diff "$examples/report.txt" out
 
 # A long loop is shown to its end.
 awk 'BEGIN { print "assembly,part,quantity"; for (n = 0; n < 100000; n++) print "A" n ",A" (n + 1) % 100000 ",1" }' > loop.csv

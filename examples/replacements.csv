@@ -1,0 +1,2 @@
+old,new
+GRIP,GRIP-CORK

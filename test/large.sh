@@ -1,0 +1,40 @@
+#!/bin/sh
+# Runs the built program, $PROGRAM, on a wide list and on a deep one.
+set -eu
+
+# 10,000 assemblies in 210,000 lines. The new revision renumbers every assembly, and in each, moves
+# one part up a level and takes one more screw.
+wide() {
+  awk -v prefix="$1" -v is_new="$2" 'BEGIN {
+    print "assembly,part,quantity"
+    for (n = 0; n < 10000; n++) {
+      parent = n ? int((n - 1) / 8) : 0
+      if (n) print prefix parent "," prefix n ",1"
+      print prefix n ",SCREW," (4 + is_new)
+      print prefix (is_new ? parent : n) ",MOVER" n ",1"
+      for (k = 0; k < 18; k++) print prefix n ",P" n "-" k ",0.25"
+    }
+  }'
+}
+
+wide A 0 > old.csv
+wide B 1 > new.csv
+"$PROGRAM" old.csv new.csv > out
+test "$(grep -c '^  renumbered  A\([0-9]*\) is now B\1$' out)" = 9999
+test "$(grep -c '^  moved  *1 MOVER' out)" = 9999
+test "$(grep '^  [^ ]*: ' out)" = '  SCREW: +10000 (40000 -> 50000)'
+test "$(grep -c '^      +1 in ' out)" = 10000
+
+# 100,000 levels, with a different part at the bottom.
+deep() {
+  awk -v last="$1" 'BEGIN {
+    print "level,part,quantity"
+    for (n = 0; n < 100000; n++) print n ",A" n ",1"
+    print n "," last ",3"
+  }'
+}
+
+deep P > old.csv
+deep Q > new.csv
+"$PROGRAM" old.csv new.csv > out
+test "$(grep '^  [^ ]*: ' out | tr -d '\n')" = '  P: -3 (3 -> 0)  Q: +3 (0 -> 3)'
