@@ -5,6 +5,7 @@ import ./quantity { Quantity }
 pub type Member = part(Text) | assembly(Text)
 
 pub data Profile {
+  number: Text,
   members: Set<Member>,            // What it holds, directly or further down.
   lines: Set<(Member, Quantity)>,  // What it holds directly.
 }
@@ -12,7 +13,8 @@ pub data Profile {
 data Candidate { score: Int, before: Size, after: Size }
 
 // Returns positions in `before` and `after`, with each used at most once. Two profiles can match if
-// they share more than half of their members, and the most alike are matched first.
+// they share more than half of their members, or their number and any member. The most alike are
+// matched first.
 pub fn best_matches(before: [Profile], after: [Profile]) -> List<(Size, Size)> {
   var pool = Pool.of(after), queue = Heap<Candidate>(), matches = List<(Size, Size)>()
   for at, profile in before {
@@ -66,11 +68,13 @@ fn Pool.best_for(self, before: Size, profile: Profile) -> Candidate? {
   for after, other in @profiles {
     if in_both[after] == 0 or @is_taken[after] { continue }
     by_members = share(in_both[after], profile.members.size, other.members.size)
-    if by_members <= all_alike / 2 { continue }
+    has_same_number = profile.number == other.number
+    if by_members <= all_alike / 2 and not has_same_number { continue }
 
     // The lines tell an assembly from its main subassembly, and from a variant of another size.
     same_lines = profile.lines.count(line => other.lines.has(line))
-    score = by_members + share(same_lines, profile.lines.size, other.lines.size)
+    by_lines = share(same_lines, profile.lines.size, other.lines.size)
+    score = by_members + by_lines + if has_same_number { all_alike } else { 0 }
     if best is some(earlier) and earlier.score >= score { continue }
     best = Candidate { score, before, after }
   }

@@ -109,7 +109,7 @@ fn Side.profile(self, assembly: Text, replacements: Replacements, is_old: Bool) 
     }
   }
 
-  Profile { members, lines }
+  Profile { number: assembly, members, lines }
 }
 
 type Pairs { before: Side, after: Side }

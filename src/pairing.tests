@@ -65,3 +65,12 @@ test "an assembly keeps its number when its contents are grouped or its bulk mov
 test "a reused number doesn't hold an edited assembly back" {
   expect paired("T: A; A: P Q R", "T: A B; A: X Y; B: P Q R S") == ">A A>B"
 }
+
+test "an assembly that absorbs another keeps its own number" {
+  expect paired("T: A B; A: BAR CORK BOLT; B: LEVER CABLE", "T: A; A: BAR GRIP LEVER CABLE BELL")
+    == "B>"
+}
+
+test "one shared screw doesn't tie a reused number to its old assembly" {
+  expect paired("T: A; A: P Q R SCREW", "T: A B; A: X Y Z SCREW; B: P Q R S SCREW") == ">A A>B"
+}
