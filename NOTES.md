@@ -16,3 +16,35 @@
 5. A part is listed as no longer needed exactly when we bought it before and the new revision uses
    it nowhere.
 6. Renumbering assemblies, or giving a replacements table, never changes what must be bought.
+
+## Other rules that a user would notice
+Reading:
+- Part numbers are trimmed, and then compared exactly, including their case.
+- Rows that repeat a part in one assembly are added together.
+- A quantity of 0 means that the part isn't used there. A negative or empty one is refused.
+- A list with several top assemblies is refused, and so is an indented one that gives a subassembly
+  different contents in two places.
+- A file with both a `level` and an `assembly` column is read by level.
+- Numbers that replace each other in a circle are interchangeable, and aren't refused.
+
+Pairing assemblies, in which a part and its replacement count as the same:
+- The two finished products are always paired.
+- An assembly keeps its number if more than half of the smaller version is in the larger, unless
+  each version has an exact copy under another number.
+- The rest are paired by identical contents, and then by likeness, best first. That takes more than
+  half of their contents in common, or the same number and anything in common.
+- Any that are left are paired by their number, and then by the replacements table.
+
+Describing changes:
+- Wherever one assembly needs less of a part and another needs more, the overlap is a move, even if
+  that comes from a change in how many of those assemblies there are.
+- Moves are found before substitutions. So a part that's replaced in one assembly and newly used in
+  another is shown as moved, and its replacement as a plain increase.
+- A substitution is a loss together with a gain in a number that replaces it, in the same assembly
+  if possible. It shows both amounts in full, and they needn't be equal.
+- `divided` is a part that moved from one assembly to several. `regrouped` is a line whose quantity
+  changed while its assembly's count made up for it exactly.
+- An assembly is `split` if it has two or more pieces. A piece is a new assembly with more than half
+  of its lines from it, or the assembly itself if it doesn't contain those. `merged` is the reverse.
+- A part that's `now built` has a net change down to 0, but isn't listed as no longer needed.
+- A subassembly whose count only follows that of an assembly above it gets no line of its own.
