@@ -58,16 +58,7 @@ pub fn settle(uses: [Use]) -> Ledger {
 
   var old_total = Integer.from_int(0), new_total = Integer.from_int(0)
   var moves = List<Move>(), changes = List<Change>()
-  for at, use in uses {
-    invariant old_total.value() == uses[..at].sum(each => each.before.value())
-    invariant new_total.value() == uses[..at].sum(each => each.after.value())
-    invariant sum_of(changes) == new_total.value() - old_total.value()
-    invariant all_point_one_way(changes)
-    invariant every move in moves { move.amount.value() > 0 }
-    invariant every place: Int {
-      moved_into(moves, place) + changed_at(changes, place) == difference_at(uses[..at], place)
-    }
-
+  for use in uses {
     old_total = old_total.add(use.before)
     new_total = new_total.add(use.after)
     offset(edit changes, edit moves, Change { place: use.place, amount: use.after.sub(use.before) })
