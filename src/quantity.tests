@@ -30,3 +30,10 @@ test "arithmetic agrees with whole thousandths" (a: u16, b: u16) {
   expect x.times(y).in_units(4).to_int() == Int(a) * Int(b)
   expect number(x.text()) == x
 }
+
+test "equal values are equal, however they were reached" {
+  expect number("0.25").times(number("4")) == Quantity.whole(1)
+  expect number("0.5").minus(number("0.50")) == Quantity.whole(0)
+  expect number("1.5").minus(number("4")).abs() == number("2.50")
+  expect number("10") != number("1") and number("0.1") != number("1")
+}
