@@ -1,4 +1,6 @@
 // One revision of a product: what each assembly holds, and how much of everything one unit takes.
+part proofs/revision
+
 import graph
 import ./quantity { Quantity }
 
@@ -12,6 +14,31 @@ pub type Revision {
   pub readonly assemblies: Map<Text, Contents>,
   pub readonly bottom_up: List<Text>,  // The assemblies, each after all those that it contains.
   totals: Map<Text, Quantity>,
+}
+  claim is_bottom_up(@assemblies, @bottom_up)
+
+spec fn holds(assemblies: Map<Text, Contents>, assembly: Text, part: Text) -> Bool {
+  assemblies.get(assembly) is some(contents) and contents.has(part)
+}
+
+// Whether `order` has each assembly once, after all those that it contains.
+spec fn is_bottom_up(assemblies: Map<Text, Contents>, order: [Text]) -> Bool {
+  (every number: Text { order.has(number) == assemblies.has(number) })
+    and order.all_distinct(number => number)
+    and every outer in 0..order.size {
+      every inner in outer..order.size { not holds(assemblies, order[outer], order[inner]) }
+    }
+}
+
+// Whether each number contains the next, and the last is the first again.
+spec fn is_loop(lines: [Line], chain: [Text]) -> Bool {
+  chain.size >= 2
+    and chain[0] == chain[chain.size - 1]
+    and every at in 1..chain.size { lists(lines, chain[at - 1], chain[at]) }
+}
+
+spec fn lists(lines: [Line], assembly: Text, part: Text) -> Bool {
+  any line in lines { line.assembly == assembly and line.part == part }
 }
 
 pub type Refusal =
@@ -32,13 +59,19 @@ pub Refusal is Shown {
 
 // Lines that repeat a part in one assembly are added together.
 pub fn Revision.of(lines: [Line]) -> Revision {
-  var assemblies = Map<Text, Contents>()
-  for line in lines {
-    edit contents = assemblies.get_or_insert(line.assembly, Map())
-    add_quantity(edit contents, line.part, line.quantity)
+  // A list with a loop is refused for that reason, and a loop that's shown is in the list.
+  claim every chain: List<Text> {
+    if is_loop(lines, chain) { fails Refusal.contains_itself(_) }
   }
 
+  claim if fails Refusal.contains_itself(chain) { is_loop(lines, chain) }
+
+  assemblies = gather(lines)
   bottom_up = order_bottom_up(assemblies)
+  prove every chain: List<Text> { not is_loop(lines, chain) } by {
+    rules_out_loop(lines, assemblies, bottom_up, chain)
+  }
+
   product = find_product(assemblies)
   totals = multiply_down(product, assemblies, bottom_up)
   Revision { product, assemblies, bottom_up, totals }
@@ -54,19 +87,92 @@ pub fn add_quantity(edit quantities: Map<Text, Quantity>, number: Str, more: Qua
   quantity = quantity.plus(more)
 }
 
-fn order_bottom_up(assemblies: Map<Text, Contents>) -> List<Text> {
-  contains = graph.Graph.filled_by(assemblies.size, (edges, at) => {
-    for part, _ in assemblies.value_at(at) {
-      if assemblies.position(part) is some(inner) { edges.add(inner) }
+fn gather(lines: [Line]) -> Map<Text, Contents> {
+  claim every assembly: Text {
+    every part: Text {
+      holds(result, assembly, part) == lists(lines, assembly, part)
     }
-  })
-
-  order = contains.reverse_toposort() catch cycle {
-    chain = cycle.nodes.map(node => copy assemblies.key_at(node))
-    fail Refusal.contains_itself(chain + [chain[0]])
   }
 
-  order.map(node => copy assemblies.key_at(node))
+  var assemblies = Map<Text, Contents>()
+  for line in lines {
+    edit contents = assemblies.get_or_insert(line.assembly, Map())
+    add_quantity(edit contents, line.part, line.quantity)
+  }
+
+  assemblies
+}
+
+fn order_bottom_up(assemblies: Map<Text, Contents>) -> List<Text> {
+  claim if succeeds { is_bottom_up(assemblies, result) }
+  claim if fails Refusal.contains_itself(chain) { goes_round(assemblies, chain) }
+  claim succeeds or fails Refusal.contains_itself(_)
+
+  edges = containments(assemblies)
+  contains = graph.Graph.from_edges(assemblies.size, edges) else panic("there are too many lines")
+  order = contains.reverse_toposort() catch cycle {
+    // The library proves its order, but not its cycle.
+    numbers = cycle.nodes.map(node => copy assemblies.key_at(node))
+    chain = numbers + [numbers[0]]
+    if not goes_round(assemblies, chain) { panic("the cycle isn't in the list") }
+    fail Refusal.contains_itself(chain)
+  }
+
+  proof has_no_repeats(order)
+  prove every at in 0..order.size {
+    every inner in at..order.size { not contains.has_edge(order[at], order[inner]) }
+  }
+
+  prove every at in 0..order.size {
+    every inner in at..order.size { not edges.has((Int(order[at]), Int(order[inner]))) }
+  }
+
+  numbers = order.map(node => copy assemblies.key_at(node))
+  prove every number: Text {
+    if assemblies.position(number) is some(at) { order.has(u32(at)) }
+  }
+
+  prove every number: Text { numbers.has(number) == assemblies.has(number) }
+  prove numbers.all_distinct(number => number)
+  numbers
+}
+
+// The positions of each assembly and a subassembly that it holds.
+fn containments(assemblies: Map<Text, Contents>) -> List<(Int, Int)> {
+  claim every outer in 0..assemblies.size { has_edges_from(assemblies, outer, result) }
+
+  var edges = List<(Int, Int)>()
+  for outer in 0..assemblies.size {
+    invariant every done in 0..outer { has_edges_from(assemblies, done, edges) }
+
+    contents = assemblies.value_at(outer)
+    for part, _ in contents {
+      invariant every done in 0..outer { has_edges_from(assemblies, done, edges) }
+      invariant every inner in 0..assemblies.size {
+        not contents.has(assemblies.key_at(inner))
+          or _rest.has(assemblies.key_at(inner))
+          or edges.has((outer, inner))
+      }
+
+      if assemblies.position(part) is some(inner) { edges.push((outer, inner)) }
+    }
+  }
+
+  edges
+}
+
+spec fn has_edges_from(assemblies: Map<Text, Contents>, outer: Int, edges: [(Int, Int)]) -> Bool {
+  require 0 <= outer < assemblies.size
+
+  every inner in 0..assemblies.size {
+    if assemblies.value_at(outer).has(assemblies.key_at(inner)) { edges.has((outer, inner)) }
+  }
+}
+
+fn goes_round(assemblies: Map<Text, Contents>, chain: [Text]) -> Bool {
+  chain.size >= 2 and chain[0] == chain[chain.size - 1] and every at in 1..chain.size {
+    assemblies.get(chain[at - 1]) is some(contents) and contents.has(chain[at])
+  }
 }
 
 fn find_product(assemblies: Map<Text, Contents>) -> Text {

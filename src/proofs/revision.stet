@@ -1,0 +1,44 @@
+// Lemmas for the claims in revision.stet.
+part of revision
+
+// Each step of a chain goes to an earlier assembly, so it can't come back to where it began.
+proof fn rules_out_loop(
+  lines: [Line],
+  assemblies: Map<Text, Contents>,
+  order: [Text],
+  chain: [Text],
+) {
+  require is_bottom_up(assemblies, order)
+  require every assembly: Text {
+    every part: Text {
+      holds(assemblies, assembly, part) == lists(lines, assembly, part)
+    }
+  }
+
+  claim not is_loop(lines, chain)
+
+  if is_loop(lines, chain) {
+    prove every at in 1..chain.size { holds(assemblies, chain[at - 1], chain[at]) }
+    prove holds(assemblies, chain[0], chain[1])
+    descends(assemblies, order, chain, chain.size - 1)
+  }
+}
+
+proof fn descends(assemblies: Map<Text, Contents>, order: [Text], chain: [Text], steps: Int) {
+  require is_bottom_up(assemblies, order), 1 <= steps < chain.size, assemblies.has(chain[steps])
+  require every at in 1..chain.size { holds(assemblies, chain[at - 1], chain[at]) }
+  claim (order.find(chain[steps]) else 0) < (order.find(chain[0]) else 0)
+
+  prove holds(assemblies, chain[steps - 1], chain[steps])
+  prove order.has(chain[steps - 1]) and order.has(chain[steps])
+
+  if steps > 1 { descends(assemblies, order, chain, steps - 1) }
+}
+
+// A list of n items that has each of n numbers has none of them twice.
+proof fn has_no_repeats(order: [u32]) {
+  require order.size <= 1 << 32, every n in 0..order.size { order.has(u32(n)) }
+  claim order.all_distinct(node => node)
+
+  pigeonhole(range_list(0, order.size), n => n, order.map(node => Int(node)))
+}
