@@ -22,6 +22,16 @@ pub spec fn unit(places: Int) -> Int {
 // The exact value, in which 1 is `unit(0)`.
 pub spec fn Quantity.value(self) -> Int { @digits.value() * unit(@places) }
 
+// The product of two values. `times` claims that this division leaves nothing over.
+pub spec fn multiplied(a: Int, b: Int) -> Int {
+  opaque
+
+  claim if a >= 0 and b >= 0 { result >= 0 }
+  claim if a == 0 or b == 0 { result == 0 }
+
+  a * b / unit(0)
+}
+
 // Returns `units / 10^places`.
 pub fn Quantity.of_units(units: Integer, places: Size) -> Quantity {
   claim result.value() == units.value() * unit(places)
@@ -95,6 +105,7 @@ pub fn Quantity.minus(self, other: Quantity) -> Quantity {
 
 pub fn Quantity.times(self, other: Quantity) -> Quantity {
   claim result.value() * unit(0) == @value() * other.value()
+  claim result.value() == multiplied(@value(), other.value())
 
   places: Size = @places + other.places
   proof unit_products(@places, other.places)

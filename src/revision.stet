@@ -1,13 +1,13 @@
 // One revision of a product: what each assembly holds, and how much of everything one unit takes.
-part proofs/revision
+part revision_terms, proofs/revision
 
 import graph
-import ./quantity { Quantity }
+import ./quantity { Quantity, multiplied, unit }
 
 // The quantity of each part or subassembly that goes directly into one assembly.
 pub type Contents = Map<Text, Quantity>
 
-pub data Line { assembly: Text, part: Text, quantity: Quantity }
+pub data Line { assembly: Text, part: Text, quantity: Quantity } where not quantity.is_negative()
 
 pub type Revision {
   pub readonly product: Text,
@@ -16,30 +16,18 @@ pub type Revision {
   totals: Map<Text, Quantity>,
 }
   claim is_bottom_up(@assemblies, @bottom_up)
-
-spec fn holds(assemblies: Map<Text, Contents>, assembly: Text, part: Text) -> Bool {
-  assemblies.get(assembly) is some(contents) and contents.has(part)
-}
-
-// Whether `order` has each assembly once, after all those that it contains.
-spec fn is_bottom_up(assemblies: Map<Text, Contents>, order: [Text]) -> Bool {
-  (every number: Text { order.has(number) == assemblies.has(number) })
-    and order.all_distinct(number => number)
-    and every outer in 0..order.size {
-      every inner in outer..order.size { not holds(assemblies, order[outer], order[inner]) }
-    }
-}
-
-// Whether each number contains the next, and the last is the first again.
-spec fn is_loop(lines: [Line], chain: [Text]) -> Bool {
-  chain.size >= 2
-    and chain[0] == chain[chain.size - 1]
-    and every at in 1..chain.size { lists(lines, chain[at - 1], chain[at]) }
-}
-
-spec fn lists(lines: [Line], assembly: Text, part: Text) -> Bool {
-  any line in lines { line.assembly == assembly and line.part == part }
-}
+  claim is_only_top(@assemblies, @product)
+  // A total is what each assembly holds, times that assembly's own total. The product's is 1.
+  // Since there's no loop, only one set of totals fits.
+  claim every number: Text {
+    amount(@totals, number)
+      == (if number == @product { unit(0) } else { 0 })
+        + taken_by(@bottom_up, @assemblies, @totals, number)
+  }
+  claim every assembly: Text {
+    every part: Text { held(@assemblies, assembly, part) >= 0 }
+  }
+  claim every number: Text { amount(@totals, number) >= 0 }
 
 pub type Refusal =
   | no_parts
@@ -65,6 +53,12 @@ pub fn Revision.of(lines: [Line]) -> Revision {
   }
 
   claim if fails Refusal.contains_itself(chain) { is_loop(lines, chain) }
+  claim if succeeds { are_lines_of(lines, result.assemblies) }
+
+  // Any list with one finished product and no loop is accepted.
+  claim every product: Text {
+    if is_only_top(gather(lines), product) { succeeds or fails Refusal.contains_itself(_) }
+  }
 
   assemblies = gather(lines)
   bottom_up = order_bottom_up(assemblies)
@@ -78,24 +72,40 @@ pub fn Revision.of(lines: [Line]) -> Revision {
 }
 
 // How much of a part or an assembly one finished unit takes, wherever it's used.
-pub fn Revision.total(self, number: Str) -> Quantity { @totals.get(number) else Quantity.whole(0) }
+pub fn Revision.total(self, number: Str) -> Quantity {
+  claim result.value() == @needs(number)
+
+  @totals.get(number) else Quantity.whole(0)
+}
+
+pub spec fn Revision.needs(self, number: Text) -> Int { amount(@totals, number) }
 
 pub fn Revision.is_assembly(self, number: Str) -> Bool { @assemblies.has(number) }
 
 pub fn add_quantity(edit quantities: Map<Text, Quantity>, number: Str, more: Quantity) {
+  claim every other: Text {
+    quantities.has(other) == ((old quantities).has(other) or other == number)
+      and amount(quantities, other)
+        == amount(old quantities, other) + if other == number { more.value() } else { 0 }
+  }
+
   edit quantity = quantities.get_or_insert(number, Quantity.whole(0))
   quantity = quantity.plus(more)
 }
 
 fn gather(lines: [Line]) -> Map<Text, Contents> {
+  claim are_lines_of(lines, result)
   claim every assembly: Text {
-    every part: Text {
-      holds(result, assembly, part) == lists(lines, assembly, part)
-    }
+    every part: Text { held(result, assembly, part) >= 0 }
   }
 
   var assemblies = Map<Text, Contents>()
-  for line in lines {
+  for at, line in lines {
+    invariant are_lines_of(lines[..at], assemblies)
+    invariant every assembly: Text {
+      every part: Text { held(assemblies, assembly, part) >= 0 }
+    }
+
     edit contents = assemblies.get_or_insert(line.assembly, Map())
     add_quantity(edit contents, line.part, line.quantity)
   }
@@ -161,14 +171,6 @@ fn containments(assemblies: Map<Text, Contents>) -> List<(Int, Int)> {
   edges
 }
 
-spec fn has_edges_from(assemblies: Map<Text, Contents>, outer: Int, edges: [(Int, Int)]) -> Bool {
-  require 0 <= outer < assemblies.size
-
-  every inner in 0..assemblies.size {
-    if assemblies.value_at(outer).has(assemblies.key_at(inner)) { edges.has((outer, inner)) }
-  }
-}
-
 fn goes_round(assemblies: Map<Text, Contents>, chain: [Text]) -> Bool {
   chain.size >= 2 and chain[0] == chain[chain.size - 1] and every at in 1..chain.size {
     assemblies.get(chain[at - 1]) is some(contents) and contents.has(chain[at])
@@ -176,9 +178,38 @@ fn goes_round(assemblies: Map<Text, Contents>, chain: [Text]) -> Bool {
 }
 
 fn find_product(assemblies: Map<Text, Contents>) -> Text {
+  claim if succeeds { is_only_top(assemblies, result) }
+  claim if fails {
+    every number: Text { not is_only_top(assemblies, number) }
+  }
+
+  claim never fails Refusal.contains_itself(_)
+
   var tops = Set.of(assemblies.keys())
   for _, contents in assemblies {
-    for part, _ in contents { tops.swap_remove(part) }
+    invariant every number: Text {
+      tops.has(number)
+        == (assemblies.has(number) and every other, its_contents in assemblies {
+          _rest.has(other) or not its_contents.has(number)
+        })
+    }
+
+    spec earlier = tops
+    for part, _ in contents {
+      invariant every number: Text {
+        tops.has(number)
+          == (earlier.has(number) and (_rest.has(number) or not contents.has(number)))
+      }
+
+      tops.swap_remove(part)
+    }
+  }
+
+  prove every number: Text { tops.has(number) == is_top(assemblies, number) }
+  prove if tops.size > 1 {
+    tops.keys()[0] != tops.keys()[1]
+      and is_top(assemblies, tops.keys()[0])
+      and is_top(assemblies, tops.keys()[1])
   }
 
   if tops.size > 1 { fail Refusal.several_products(tops.keys().sorted()) }
@@ -192,14 +223,57 @@ fn multiply_down(
   assemblies: Map<Text, Contents>,
   bottom_up: [Text],
 ) -> Map<Text, Quantity> {
+  proved require is_bottom_up(assemblies, bottom_up)
+  proved require every assembly: Text {
+    every part: Text { held(assemblies, assembly, part) >= 0 }
+  }
+
+  claim every number: Text {
+    amount(result, number)
+      == (if number == product { unit(0) } else { 0 })
+        + taken_by(bottom_up, assemblies, result, number)
+  }
+
+  claim every number: Text { amount(result, number) >= 0 }
+
   var totals = Map<Text, Quantity>()
   totals[product] = Quantity.whole(1)
-  for _, assembly in reverse bottom_up {
+  for at, assembly in reverse bottom_up {
+    invariant every number: Text {
+      amount(totals, number)
+        == (if number == product { unit(0) } else { 0 })
+          + taken_by(bottom_up[at..], assemblies, totals, number)
+    }
+
+    invariant every number: Text { amount(totals, number) >= 0 }
+
+    spec earlier = totals
     count = totals[assembly]
-    for part, quantity in assemblies[assembly] {
-      add_quantity(edit totals, part, quantity.times(count))
+    add_multiple(edit totals, assemblies[assembly], count)
+    prove every user in bottom_up[at..] { not holds(assemblies, assembly, user) }
+    prove every user in bottom_up[at..] { amount(totals, user) == amount(earlier, user) }
+    prove every number: Text {
+      taken_by(bottom_up[at..], assemblies, totals, number)
+        == taken_by(bottom_up[at..], assemblies, earlier, number)
     }
   }
 
   totals
+}
+
+fn add_multiple(edit totals: Map<Text, Quantity>, contents: Contents, count: Quantity) {
+  claim every number: Text {
+    amount(totals, number)
+      == amount(old totals, number) + multiplied(count.value(), amount(contents, number))
+  }
+
+  for part, quantity in contents {
+    invariant every number: Text {
+      amount(totals, number)
+        == amount(old totals, number)
+          + if _rest.has(number) { 0 } else { multiplied(count.value(), amount(contents, number)) }
+    }
+
+    add_quantity(edit totals, part, count.times(quantity))
+  }
 }

@@ -1,4 +1,4 @@
-import ./examples { revision_of }
+import ./examples { lines_of, revision_of }
 
 test "quantities multiply down every level and add up over every place" {
   bike = revision_of("HUB: BALL*9 GREASE*0.25; BIKE: WHEEL*2 HUB BALL*4; WHEEL: HUB*2")
@@ -15,12 +15,26 @@ expect revision_of("TOP: OPTION*0; OPTION: BOLT*3").total("BOLT").is_zero()
 test "a list has exactly one product" {
   expect Revision.of([]) fails :no_parts
   expect revision_of("B: X; A: X") fails :several_products(["A", "B"])
+  expect "{Refusal.several_products(["A", "B"])}"
+    == "expected one finished product, but no assembly contains any of A, B"
 }
 
 test "a loop is refused, even if it's unused or out of the product's reach" {
   expect revision_of("A: A") fails :contains_itself(["A", "A"])
   expect revision_of("TOP: A; A: B; B: C; C: A*0") fails :contains_itself(["A", "B", "C", "A"])
   expect revision_of("TOP: X; A: B; B: A") fails :contains_itself(["A", "B", "A"])
+}
+
+test "a loop is the reason for a refusal, even if there are several products too" {
+  expect revision_of("T: A; U: P; A: A") fails :contains_itself(["A", "A"])
+}
+
+test "the check of a loop rejects a chain that's open, broken or too short" {
+  assemblies = gather(lines_of("T: A; A: B; B: A P"))
+  expect goes_round(assemblies, ["A", "B", "A"])
+  expect not goes_round(assemblies, ["T", "A", "B"])
+  expect not goes_round(assemblies, ["T", "A", "B", "T"])
+  expect not goes_round(assemblies, ["A"])
 }
 
 test "2^100 routes to a part take no longer than one" {

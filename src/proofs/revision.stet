@@ -9,12 +9,7 @@ proof fn rules_out_loop(
   chain: [Text],
 ) {
   require is_bottom_up(assemblies, order)
-  require every assembly: Text {
-    every part: Text {
-      holds(assemblies, assembly, part) == lists(lines, assembly, part)
-    }
-  }
-
+  require are_lines_of(lines, assemblies)
   claim not is_loop(lines, chain)
 
   if is_loop(lines, chain) {
@@ -41,4 +36,12 @@ proof fn has_no_repeats(order: [u32]) {
   claim order.all_distinct(node => node)
 
   pigeonhole(range_list(0, order.size), n => n, order.map(node => Int(node)))
+}
+
+spec fn has_edges_from(assemblies: Map<Text, Contents>, outer: Int, edges: [(Int, Int)]) -> Bool {
+  require 0 <= outer < assemblies.size
+
+  every inner in 0..assemblies.size {
+    if assemblies.value_at(outer).has(assemblies.key_at(inner)) { edges.has((outer, inner)) }
+  }
 }
