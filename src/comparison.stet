@@ -1,5 +1,5 @@
 // Compares two revisions, with an account of what became of each part and each subassembly.
-import ./ledger
+import ./ledger { Move }
 import ./pairing { Place, PlaceId }
 import ./quantity { Quantity }
 import ./replacements { Replacements }
@@ -35,8 +35,6 @@ pub fn Row.difference(self) -> Quantity { @after.total().minus(@before.total()) 
 
 // Whether the line itself changed, and not just the count of the assembly that it's in.
 pub fn Row.is_edited(self) -> Bool { @before.each != @after.each }
-
-pub data Move { source: PlaceId, target: PlaceId, amount: Quantity }
 
 // The share of a row's difference that isn't a move.
 pub data Change { row: Row, amount: Quantity }
@@ -147,33 +145,25 @@ fn for_each_usage(revision: Revision, numbers: [Text?], visit: fn(Item, PlaceId,
 }
 
 fn settle(item: Item, rows: [Row], is_substituted: fn(Row) -> Bool) -> Account {
-  places = rows.map(row => max(row.before.total().places, row.after.total().places)).max()
-    else panic("an item is used somewhere")
   ordered =
     in_matching_order(rows.filter(row => not is_substituted(row))) + rows.filter(is_substituted)
   settled = ledger.settle(ordered.map(row => ledger.Use {
     place: row.place,
-    before: row.before.total().in_units(places),
-    after: row.after.total().in_units(places),
+    before: row.before.total(),
+    after: row.after.total(),
   }))
-
-  moves = settled.moves.map(move => Move {
-    source: move.source,
-    target: move.target,
-    amount: Quantity.of_units(move.amount, places),
-  })
 
   changes = settled.changes.map(change => Change {
     row: rows[rows.partition_point(row => row.place < change.place)],
-    amount: Quantity.of_units(change.amount, places),
+    amount: change.amount,
   })
 
   Account {
     item,
     rows,
-    old_total: Quantity.of_units(settled.old_total, places),
-    new_total: Quantity.of_units(settled.new_total, places),
-    moves: moves.sorted_by(move => (move.source, move.target)),
+    old_total: settled.old_total,
+    new_total: settled.new_total,
+    moves: settled.moves.sorted_by(move => (move.source, move.target)),
     changes: changes.sorted_by(change => change.row.place),
   }
 }

@@ -1,18 +1,18 @@
 // Divides the differences in one part's use into moves, which cancel out, and real changes.
-// All amounts are per finished unit, and are whole numbers of some unit that the caller chooses.
-import big { Integer }
+// All amounts are per finished unit.
+import ./quantity { Quantity }
 
 // How much of the part one place, which is an assembly, takes in each revision.
-pub data Use { place: Size, before: Integer, after: Integer }
+pub data Use { place: Size, before: Quantity, after: Quantity }
 
-pub data Move { source: Size, target: Size, amount: Integer }
+pub data Move { source: Size, target: Size, amount: Quantity }
 
 // More of the part is needed in this place, or less if the amount is negative.
-pub data Change { place: Size, amount: Integer }
+pub data Change { place: Size, amount: Quantity }
 
 pub type Ledger {
-  pub readonly old_total: Integer,
-  pub readonly new_total: Integer,
+  pub readonly old_total: Quantity,
+  pub readonly new_total: Quantity,
   pub readonly moves: List<Move>,
   pub readonly changes: List<Change>,
 }
@@ -56,12 +56,15 @@ pub fn settle(uses: [Use]) -> Ledger {
       == difference_at(uses, place)
   }
 
-  var old_total = Integer.from_int(0), new_total = Integer.from_int(0)
+  var old_total = Quantity.whole(0), new_total = Quantity.whole(0)
   var moves = List<Move>(), changes = List<Change>()
   for use in uses {
-    old_total = old_total.add(use.before)
-    new_total = new_total.add(use.after)
-    offset(edit changes, edit moves, Change { place: use.place, amount: use.after.sub(use.before) })
+    old_total = old_total.plus(use.before)
+    new_total = new_total.plus(use.after)
+    offset(edit changes, edit moves, Change {
+      place: use.place,
+      amount: use.after.minus(use.before),
+    })
   }
 
   Ledger { old_total, new_total, moves, changes }
@@ -86,16 +89,20 @@ fn offset(edit changes: List<Change>, edit moves: List<Move>, next: Change) {
         == moved_into(old moves, place) + changed_at(old changes, place) + changed_at([next], place)
     }
 
-    if changes.is_empty() or changes[changes.size - 1].amount.negative == rest.amount.negative {
+    if changes.is_empty()
+        or changes[changes.size - 1].amount.is_negative() == rest.amount.is_negative() {
       changes.push(rest)
       return
     }
 
     earlier = changes.pop() else panic("it isn't empty")
-    (loss, gain) = if rest.amount.negative { (rest, earlier) } else { (earlier, rest) }
-    surplus = gain.amount.add(loss.amount)
-    amount = if surplus.negative { gain.amount } else { loss.amount.neg() }
+    (loss, gain) = if rest.amount.is_negative() { (rest, earlier) } else { (earlier, rest) }
+    surplus = gain.amount.plus(loss.amount)
+    amount = if surplus.is_negative() { gain.amount } else { loss.amount.abs() }
     moves.push(Move { source: loss.place, target: gain.place, amount })
-    rest = Change { place: if surplus.negative { loss.place } else { gain.place }, amount: surplus }
+    rest = Change {
+      place: if surplus.is_negative() { loss.place } else { gain.place },
+      amount: surplus,
+    }
   }
 }

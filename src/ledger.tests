@@ -2,8 +2,8 @@
 fn settled(amounts: [(Int, Int)]) -> Text {
   ledger = settle(List.filled_by(amounts.size, place => Use {
     place,
-    before: Integer.from_int(amounts[place].0),
-    after: Integer.from_int(amounts[place].1),
+    before: Quantity.whole(amounts[place].0),
+    after: Quantity.whole(amounts[place].1),
   }))
 
   moves = ledger.moves.map(move => "{move.amount} from {move.source} to {move.target}")
