@@ -1,5 +1,6 @@
 // Writes a comparison out for people to read.
-import ./comparison { Account, Change, Comparison, Item, Row, Usage }
+import ./account { Account, Change, Item, Row, Usage }
+import ./comparison { Comparison }
 import ./pairing { PlaceId }
 import ./quantity { Quantity }
 import ./revision { Revision }
