@@ -1,7 +1,9 @@
 // What became of one part or subassembly: its lines in both revisions, and its moves and changes.
-import ./ledger { Move }
+part proofs/account
+
+import ./ledger { Move, moved_into }
 import ./pairing { Place, PlaceId }
-import ./quantity { Quantity }
+import ./quantity { Quantity, multiplied }
 
 // A number that's bought in one revision and built in the other is two items.
 pub type Item = part(Text) | assembly(PlaceId)
@@ -23,12 +25,24 @@ pub fn Item.new_number(self, places: [Place]) -> Text {
 // A finished unit has `count` of some assembly, and `each` of an item goes into each of them.
 pub data Usage { count: Quantity = Quantity.whole(0), each: Quantity = Quantity.whole(0) }
 
-pub fn Usage.total(self) -> Quantity { @count.times(@each) }
+pub fn Usage.total(self) -> Quantity {
+  claim result.value() == @value()
+
+  @count.times(@each)
+}
+
+pub spec fn Usage.value(self) -> Int { multiplied(@count.value(), @each.value()) }
 
 // An item's line in one assembly, across both revisions.
 pub data Row { place: PlaceId, before: Usage = Usage {}, after: Usage = Usage {} }
 
-pub fn Row.difference(self) -> Quantity { @after.total().minus(@before.total()) }
+pub fn Row.difference(self) -> Quantity {
+  claim result.value() == @gain()
+
+  @after.total().minus(@before.total())
+}
+
+pub spec fn Row.gain(self) -> Int { @after.value() - @before.value() }
 
 // Whether the line itself changed, and not just the count of the assembly that it's in.
 pub fn Row.is_edited(self) -> Bool { @before.each != @after.each }
@@ -36,44 +50,143 @@ pub fn Row.is_edited(self) -> Bool { @before.each != @after.each }
 // The share of a row's difference that isn't a move.
 pub data Change { row: Row, amount: Quantity }
 
-pub data Account {
-  item: Item,
-  rows: List<Row>,
-  old_total: Quantity,
-  new_total: Quantity,
-  moves: List<Move>,
-  changes: List<Change>,
+pub type Account {
+  pub readonly item: Item,
+  pub readonly rows: List<Row>,
+  pub readonly old_total: Quantity,
+  pub readonly new_total: Quantity,
+  pub readonly moves: List<Move>,
+  pub readonly changes: List<Change>,
+}
+  claim are_in_order(@rows)
+  claim @old_total.value() == @rows.sum(row => row.before.value())
+  claim @new_total.value() == @rows.sum(row => row.after.value())
+  // The changes add up exactly to the new total minus the old.
+  claim @changes.sum(change => change.amount.value()) == @new_total.value() - @old_total.value()
+  // If the total is the same, there's nothing to buy or cancel, however the item has moved.
+  claim if @new_total.value() == @old_total.value() { @changes.is_empty() }
+  // Nobody is told to buy more of a part in one place and less of it in another.
+  claim (every change in @changes { change.amount.value() > 0 })
+    or (every change in @changes { change.amount.value() < 0 })
+  // In each place, the moves and changes explain the whole difference.
+  claim every row in @rows {
+    moved_into(@moves, row.place) + changed_at(@changes, row.place) == row.gain()
+  }
+  // A change goes the way that its row did, and a move is from a loss to a gain.
+  claim every change in @changes {
+    @rows.has(change.row)
+      and change.row.gain() != 0
+      and (change.amount.value() < 0) == (change.row.gain() < 0)
+  }
+  claim every move in @moves {
+    move.amount.value() > 0
+      and (any row in @rows { row.place == move.source and row.gain() < 0 })
+      and (any row in @rows { row.place == move.target and row.gain() > 0 })
+  }
+
+// Whether the rows are in order of their places, with at most one for each.
+pub spec fn are_in_order(rows: [Row]) -> Bool {
+  every later in 0..rows.size {
+    every earlier in 0..later { rows[earlier].place < rows[later].place }
+  }
+}
+
+spec fn changed_at(changes: [Change], place: Int) -> Int {
+  changes.sum(change => if change.row.place == place { change.amount.value() } else { 0 })
 }
 
 pub fn settle(item: Item, rows: [Row], is_substituted: fn(Row) -> Bool) -> Account {
+  proved require are_in_order(rows)
+  claim result.item == item and result.rows == rows
+
   ordered =
     in_matching_order(rows.filter(row => not is_substituted(row))) + rows.filter(is_substituted)
-  settled = ledger.settle(ordered.map(row => ledger.Use {
+  prove is_permutation(ordered, rows) by {
+    permutation_partition(rows, row => not is_substituted(row), is_substituted)
+  }
+
+  settle_in_order(item, rows, ordered)
+}
+
+fn settle_in_order(item: Item, rows: [Row], ordered: [Row]) -> Account {
+  proved require are_in_order(rows), is_permutation(ordered, rows)
+  claim result.item == item and result.rows == rows
+
+  uses = uses_of(ordered)
+  proof same_amounts(rows, ordered, uses)
+  settled = ledger.settle(uses)
+  moves = in_place_order(settled.moves)
+  changes = with_rows(settled.changes, rows)
+  Account { item, rows, old_total: settled.old_total, new_total: settled.new_total, moves, changes }
+}
+
+fn uses_of(rows: [Row]) -> List<ledger.Use> {
+  claim are_uses_of(rows, result)
+
+  rows.map(row => ledger.Use {
     place: row.place,
     before: row.before.total(),
     after: row.after.total(),
-  }))
-
-  changes = settled.changes.map(change => Change {
-    row: rows[rows.partition_point(row => row.place < change.place)],
-    amount: change.amount,
   })
+}
 
-  Account {
-    item,
-    rows,
-    old_total: settled.old_total,
-    new_total: settled.new_total,
-    moves: settled.moves.sorted_by(move => (move.source, move.target)),
-    changes: changes.sorted_by(change => change.row.place),
+fn in_place_order(moves: [Move]) -> List<Move> {
+  claim every place: Int { moved_into(result, place) == moved_into(moves, place) }
+  claim every move in result { moves.has(move) }
+
+  moves.sorted_by(move => (move.source, move.target))
+}
+
+// Gives each change its row, and puts them in order of their places.
+fn with_rows(changes: [ledger.Change], rows: [Row]) -> List<Change> {
+  proved require are_in_order(rows)
+  proved require every change in changes {
+    any row in rows { row.place == change.place }
   }
+
+  claim result.size == changes.size
+  claim result.sum(change => change.amount.value()) == changes.sum(change => change.amount.value())
+  claim every place: Int {
+    changed_at(result, place) == ledger.changed_at(changes, place)
+  }
+
+  claim every change in result {
+    rows.has(change.row) and any settled in changes {
+      settled.place == change.row.place and settled.amount == change.amount
+    }
+  }
+
+  placed = changes.map(change => Change { row: row_at(rows, change.place), amount: change.amount })
+  prove every at, change in placed {
+    change.row.place == changes[at].place and rows.has(change.row)
+  }
+
+  prove every place: Int {
+    changed_at(placed, place) == ledger.changed_at(changes, place)
+  }
+
+  placed.sorted_by(change => change.row.place)
+}
+
+fn row_at(rows: [Row], place: PlaceId) -> Row {
+  claim rows.has(result)
+  claim if are_in_order(rows) and any row in rows { row.place == place } { result.place == place }
+
+  rows[rows.partition_point(row => row.place < place)]
 }
 
 // Identical parts can't be told apart, so this chooses the likeliest moves. Lines that were edited
 // are matched first, and among those, a loss and a gain of the same size go side by side.
 fn in_matching_order(rows: [Row]) -> List<Row> {
+  claim is_permutation(result, rows)
+
   var waiting = Map<(Bool, Quantity), List<Row>>(), ordered = List<Row>()
-  for row in rows {
+  for at, row in rows {
+    invariant every one: Row {
+      ordered.count_of(one) + waiting.values().sum(group => group.count_of(one))
+        == rows[..at].count_of(one)
+    }
+
     difference = row.difference()
     opposite = Quantity.whole(0).minus(difference)
     if waiting.get_or_insert((row.is_edited(), opposite), []).pop() is some(twin) {
@@ -83,6 +196,15 @@ fn in_matching_order(rows: [Row]) -> List<Row> {
     }
   }
 
-  ordered.append(waiting.values().flat_map(unmatched => unmatched).sorted_by(row => row.place))
+  unmatched = waiting.values().flat_map(group => group)
+  prove every one: Row {
+    unmatched.count_of(one) == waiting.values().sum(group => group.count_of(one))
+  } by {
+    count_by_pieces(waiting.values(), one)
+  }
+
+  ordered.append(unmatched.sorted_by(row => row.place))
+  prove every one: Row { ordered.count_of(one) == rows.count_of(one) }
+  prove is_permutation(ordered, rows)
   ordered.sorted_by(row => not row.is_edited())
 }

@@ -1,5 +1,5 @@
 // Compares two revisions, with an account of what became of each part and each subassembly.
-import ./account { Account, Change, Item, Row, Usage }
+import ./account { Account, Change, Item, Row, Usage, are_in_order }
 import ./pairing { Place, PlaceId }
 import ./quantity { Quantity }
 import ./replacements { Replacements }
@@ -61,23 +61,49 @@ pub fn Comparison.counterparts(self, item: Item, change: Change) -> List<Text> {
 
 // The items are in the order of the accounts, and each one's rows are in order of their places.
 fn rows_by_item(before: Revision, after: Revision, places: [Place]) -> List<(Item, List<Row>)> {
-  var rows = Map<Item, Map<PlaceId, Row>>()
+  claim every entry in result { are_in_order(entry.1) }
+
+  var rows = Rows {}
   for_each_usage(before, places.map(place => place.before), (item, place, usage) => {
-    rows.get_or_insert(item, Map()).get_or_insert(place, Row { place }).before = usage
+    rows.put(:before, item, place, usage)
   })
 
   for_each_usage(after, places.map(place => place.after), (item, place, usage) => {
-    rows.get_or_insert(item, Map()).get_or_insert(place, Row { place }).after = usage
+    rows.put(:after, item, place, usage)
   })
 
-  var items =
-    rows.map((item, by_place) => (copy item, by_place.values().sorted_by(row => row.place)))
+  var items = rows.by_item.map((item, by_place) => (copy item, in_place_order(by_place)))
   items.sort_by(((item, _)) => match item {
     :assembly(place) => (place, "")
     :part(number) => (places.size, number[..])
   })
 
   items
+}
+
+type Side = before | after
+
+type Rows { by_item: Map<Item, Map<PlaceId, Row>> = Map() }
+  claim every _, by_place in @by_item { are_by_place(by_place) }
+
+spec fn are_by_place(rows: Map<PlaceId, Row>) -> Bool {
+  every place, row in rows { row.place == place }
+}
+
+fn Rows.put(edit self, side: Side, item: Item, place: PlaceId, take usage: Usage) {
+  edit row = @by_item.get_or_insert(item, Map()).get_or_insert(place, Row { place })
+  match side {
+    :before => row.before = usage
+    :after => row.after = usage
+  }
+}
+
+fn in_place_order(rows: Map<PlaceId, Row>) -> List<Row> {
+  claim if are_by_place(rows) { are_in_order(result) }
+
+  sorted = rows.values().sorted_by(row => row.place)
+  proof permutation_distinct(sorted, rows.values(), row => row.place)
+  sorted
 }
 
 // Visits each line that a finished unit uses. `numbers` has each place's number in this revision.

@@ -31,17 +31,40 @@ spec fn all_point_one_way(changes: [Change]) -> Bool {
     or (every change in changes { change.amount.value() < 0 })
 }
 
-spec fn difference_at(uses: [Use], place: Int) -> Int {
+pub spec fn difference_at(uses: [Use], place: Int) -> Int {
   uses.sum(use => if use.place == place { use.after.value() - use.before.value() } else { 0 })
 }
 
-spec fn changed_at(changes: [Change], place: Int) -> Int {
+pub spec fn changed_at(changes: [Change], place: Int) -> Int {
   changes.sum(change => if change.place == place { change.amount.value() } else { 0 })
 }
 
-spec fn moved_into(moves: [Move], place: Int) -> Int {
+pub spec fn moved_into(moves: [Move], place: Int) -> Int {
   moves.sum(move => if move.target == place { move.amount.value() } else { 0 })
     - moves.sum(move => if move.source == place { move.amount.value() } else { 0 })
+}
+
+// Whether the amount in some use of this place went down, or else up.
+pub spec fn went(uses: [Use], place: Int, is_down: Bool) -> Bool {
+  any use in uses {
+    use.place == place
+      and if is_down {
+        use.after.value() < use.before.value()
+      } else {
+        use.after.value() > use.before.value()
+      }
+  }
+}
+
+// Whether each move is from a loss to a gain, and each change goes the way that its place did.
+pub spec fn follow(uses: [Use], moves: [Move], changes: [Change]) -> Bool {
+  (every move in moves {
+    went(uses, move.source, is_down: true) and went(uses, move.target, is_down: false)
+  }) and every change in changes { follows(uses, change) }
+}
+
+pub spec fn follows(uses: [Use], change: Change) -> Bool {
+  change.amount.value() == 0 or went(uses, change.place, is_down: change.amount.value() < 0)
 }
 
 // Each use is offset against the nearest earlier ones that went the other way. So the caller's
@@ -56,22 +79,30 @@ pub fn settle(uses: [Use]) -> Ledger {
       == difference_at(uses, place)
   }
 
+  claim follow(uses, result.moves, result.changes)
+
   var old_total = Quantity.whole(0), new_total = Quantity.whole(0)
   var moves = List<Move>(), changes = List<Change>()
   for use in uses {
+    invariant follow(uses, moves, changes)
+
     old_total = old_total.plus(use.before)
     new_total = new_total.plus(use.after)
-    offset(edit changes, edit moves, Change {
-      place: use.place,
-      amount: use.after.minus(use.before),
-    })
+    next = Change { place: use.place, amount: use.after.minus(use.before) }
+    offset(edit changes, edit moves, next, proof_only(uses))
   }
 
   Ledger { old_total, new_total, moves, changes }
 }
 
 // Turns as much of `next` as it can into moves, and adds the rest to `changes`.
-fn offset(edit changes: List<Change>, edit moves: List<Move>, next: Change) {
+fn offset(
+  edit changes: List<Change>,
+  edit moves: List<Move>,
+  next: Change,
+  uses: ProofOnly<List<Use>>,
+) {
+  proved require follow(uses, moves, changes), follows(uses, next)
   proved require all_point_one_way(changes), every move in moves { move.amount.value() > 0 }
   claim all_point_one_way(changes), every move in moves { move.amount.value() > 0 }
   claim sum_of(changes) == sum_of(old changes) + next.amount.value()
@@ -80,8 +111,11 @@ fn offset(edit changes: List<Change>, edit moves: List<Move>, next: Change) {
       == moved_into(old moves, place) + changed_at(old changes, place) + changed_at([next], place)
   }
 
+  claim follow(uses, moves, changes)
+
   var rest = next
   while not rest.amount.is_zero() {
+    invariant follow(uses, moves, changes), follows(uses, rest)
     invariant all_point_one_way(changes), every move in moves { move.amount.value() > 0 }
     invariant sum_of(changes) + rest.amount.value() == sum_of(old changes) + next.amount.value()
     invariant every place: Int {
