@@ -80,6 +80,16 @@ pub fn Revision.total(self, number: Str) -> Quantity {
 
 pub spec fn Revision.needs(self, number: Text) -> Int { amount(@totals, number) }
 
+// How much of it has to be bought. An assembly is built.
+pub spec fn Revision.buys(self, number: Text) -> Int {
+  if @assemblies.has(number) { 0 } else { @needs(number) }
+}
+
+// How much of a part goes directly into all of a finished unit's `assembly`.
+pub spec fn Revision.share(self, assembly: Text, part: Text) -> Int {
+  multiplied(@needs(assembly), held(@assemblies, assembly, part))
+}
+
 pub fn Revision.is_assembly(self, number: Str) -> Bool { @assemblies.has(number) }
 
 pub fn add_quantity(edit quantities: Map<Text, Quantity>, number: Str, more: Quantity) {
