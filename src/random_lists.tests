@@ -1,0 +1,149 @@
+// Small random parts lists in which numbers often collide, and slow, plain answers about them.
+// Nothing here shares code with the program: it walks every route, and counts in a fixed unit.
+import random
+
+pub data Line { assembly: Text, part: Text, thousandths: Int }
+
+pub data Revisions { before: List<Line>, after: List<Line>, replaced: List<(Text, Text)> }
+
+// Six levels of thousandths always come to a whole number of these.
+pub const one: i128 = 1_000_000_000_000_000_000
+
+const quantities = [0, 1, 100, 125, 500, 1000, 1000, 1000, 1000, 2000, 2000, 2750, 3000, 10_000]
+
+// A number can only contain later ones, so there's no loop. The last four are always bought.
+fn shuffled_numbers(edit rng: random.Rng) -> List<Text> {
+  var inner: List<Text> = ["A", "B", "C", "D", "E"]
+  if rng.below(2) == 0 { rng.shuffle(edit inner) }
+  ["TOP"] + inner + ["P", "Q", "R", "S"]
+}
+
+fn with_random_lines(
+  edit rng: random.Rng,
+  numbers: [Text],
+  take lines: List<Line>,
+  count: Int,
+) -> List<Line> {
+  for _ in 0..count {
+    at = rng.below(6)
+    part = numbers[at + 1 + rng.below(numbers.size - at - 1)]
+    thousandths = quantities[rng.below(quantities.size)]
+    lines.push(Line { assembly: numbers[at], part, thousandths })
+  }
+
+  if not lines.any(line => line.assembly == "TOP") {
+    lines.push(Line { assembly: "TOP", part: numbers[1], thousandths: 1000 })
+  }
+
+  lines.filter(line => is_reached(lines, line.assembly))
+}
+
+fn is_reached(lines: [Line], number: Str) -> Bool {
+  number == "TOP" or lines.any(line => line.part == number and is_reached(lines, line.assembly))
+}
+
+// Returns two revisions, which are either unrelated or a few edits apart.
+pub fn random_revisions(edit rng: random.Rng) -> Revisions {
+  numbers = shuffled_numbers(edit rng)
+  before = with_random_lines(edit rng, numbers, [], 16)
+  replaced = random_replacements(edit rng)
+  if rng.below(3) == 0 {
+    others = shuffled_numbers(edit rng)
+    return Revisions { before, after: with_random_lines(edit rng, others, [], 16), replaced }
+  }
+
+  kept = before.filter(_ => rng.below(6) > 0)
+  Revisions { before, after: with_random_lines(edit rng, numbers, kept, 3), replaced }
+}
+
+// Any number may replace any other, so there are chains and loops.
+fn random_replacements(edit rng: random.Rng) -> List<(Text, Text)> {
+  numbers = shuffled_numbers(edit rng)
+  List.filled_by(
+    rng.below(8),
+    _ => (numbers[rng.below(numbers.size)], numbers[rng.below(numbers.size)]),
+  )
+}
+
+// Gives each subassembly a random number, which may be another's old one.
+pub fn random_numbering(edit rng: random.Rng, lines: [Line]) -> Map<Text, Text> {
+  numbers = assemblies_of(lines).filter(number => number != "TOP")
+  var others = numbers + ["V", "W", "X"]
+  rng.shuffle(edit others)
+  Map.of_pairs(List.filled_by(numbers.size, at => (numbers[at], others[at])))
+}
+
+pub fn renumbered(lines: [Line], numbering: Map<Text, Text>) -> List<Line> {
+  lines.map(line => Line {
+    assembly: numbering.get(line.assembly) else line.assembly,
+    part: numbering.get(line.part) else line.part,
+    thousandths: line.thousandths,
+  })
+}
+
+pub fn by_assembly(lines: [Line]) -> Text {
+  "assembly,part,quantity\n"
+    + lines.map(line => "{line.assembly},{line.part},{line.written()}\n").join("")
+}
+
+// A subassembly is spelled out where it's first used, and at random after that.
+pub fn indented(edit rng: random.Rng, lines: [Line]) -> Text {
+  top = rng.below(2)
+  var seen = Set<Text>()
+  "level,part,quantity\n{top},TOP,\n" + rows_below(edit rng, lines, ["TOP"], top + 1, edit seen)
+}
+
+fn rows_below(
+  edit rng: random.Rng,
+  lines: [Line],
+  path: [Text],
+  level: Int,
+  edit seen: Set<Text>,
+) -> Text {
+  var rows = "", contents = lines.filter(line => line.assembly == path.last())
+  rng.shuffle(edit contents)
+  for line in contents {
+    rows.add("{level},{line.part},{line.written()}\n")
+    if path.has(line.part) or (seen.has(line.part) and rng.below(2) == 0) { continue }
+    seen.add(line.part)
+    rows.add(rows_below(edit rng, lines, path + [line.part], level + 1, edit seen))
+  }
+
+  rows
+}
+
+fn Line.written(self) -> Text { "{@thousandths / 1000}.{(@thousandths % 1000).zero_pad(3)}" }
+
+pub fn assemblies_of(lines: [Line]) -> List<Text> {
+  Set.of(lines.map(line => line.assembly)).keys().sorted()
+}
+
+pub fn is_assembly(lines: [Line], number: Str) -> Bool {
+  lines.any(line => line.assembly == number)
+}
+
+pub fn used(lines: [Line], number: Str) -> i128 {
+  if number == "TOP" { return one }
+  var total: i128 = 0
+  for line in lines {
+    if line.part == number {
+      total += used(lines, line.assembly) * line.thousandths / 1000
+    }
+  }
+
+  total
+}
+
+pub fn bought(lines: [Line], number: Str) -> i128 {
+  if is_assembly(lines, number) { 0 } else { used(lines, number) }
+}
+
+// Reads a printed number, which may have a sign.
+pub fn amount_of(word: Str) -> i128 {
+  if word.strip_prefix("-") is some(rest) { return -amount_of(rest) }
+  (whole, fraction) = word.trim_prefix("+").cut('.')
+  units = (fraction else "").pad_end(18, '0')
+  expect units.size == 18
+  i128(whole.to_int() else panic("not a number")) * one
+    + (units.to_int() else panic("not a number"))
+}
