@@ -3,8 +3,8 @@ import random
 import ./comparison
 import ./parts_list
 import ./random_lists {
-  Line, Revisions, amount_of, bought, by_assembly, indented, random_numbering, random_revisions,
-  renumbered, used,
+  Line, Revisions, amount_of, bought, by_assembly, indented, product_of, random_numbering,
+  random_revisions, renumbered, used,
 }
 import ./replacements { Replacements }
 import ./report
@@ -94,8 +94,8 @@ test "indented lists give the same report" (seed: u32) {
   var rng = random.new(seed)
   for _ in 0..5 {
     lists = random_revisions(edit rng)
-    old_file = indented(edit rng, lists.before)
-    new_file = indented(edit rng, lists.after)
+    old_file = indented(edit rng, product_of(lists.before), lists.before)
+    new_file = indented(edit rng, product_of(lists.after), lists.after)
     expect report_from(old_file, new_file, lists.replaced) == report_of(lists)
   }
 }
@@ -103,6 +103,7 @@ test "indented lists give the same report" (seed: u32) {
 test "a loop in either layout is refused, and the message goes round it" (seed: u32) {
   var rng = random.new(seed)
   var lines = random_revisions(edit rng).before
+  product = product_of(lines)
 
   // Put an assembly into one of its own parts, some levels down.
   outer = copy lines[rng.below(lines.size)].assembly
@@ -112,7 +113,7 @@ test "a loop in either layout is refused, and the message goes round it" (seed: 
   }
 
   lines.push(Line { assembly: inner, part: outer, thousandths: 1000 * rng.below(3) })
-  for file in [by_assembly(lines), indented(edit rng, lines)] {
+  for file in [by_assembly(lines), indented(edit rng, product, lines)] {
     (start, some(shown)) = refusal_of(file).cut_text(": ") else panic("no loop is shown")
     chain = shown.split_text(" -> ").map(number => copy number)
     expect start == "assembly {chain[0]} contains itself"

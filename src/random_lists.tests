@@ -42,18 +42,59 @@ fn is_reached(lines: [Line], number: Str) -> Bool {
   number == "TOP" or lines.any(line => line.part == number and is_reached(lines, line.assembly))
 }
 
-// Returns two revisions, which are either unrelated or a few edits apart.
+// Returns two revisions, which are unrelated, a few edits apart, or reorganized.
 pub fn random_revisions(edit rng: random.Rng) -> Revisions {
   numbers = shuffled_numbers(edit rng)
   before = with_random_lines(edit rng, numbers, [], 16)
   replaced = random_replacements(edit rng)
-  if rng.below(3) == 0 {
+  if rng.below(4) == 0 {
     others = shuffled_numbers(edit rng)
     return Revisions { before, after: with_random_lines(edit rng, others, [], 16), replaced }
   }
 
   kept = before.filter(_ => rng.below(6) > 0)
-  Revisions { before, after: with_random_lines(edit rng, numbers, kept, 3), replaced }
+  after = with_random_lines(edit rng, numbers, kept, 3)
+  lists = Revisions { before, after, replaced }
+  if rng.below(2) == 0 { lists } else { reorganized(edit rng, lists) }
+}
+
+fn reorganized(edit rng: random.Rng, take lists: Revisions) -> Revisions {
+  for piece in ["M", "N"] { lists.after = with_piece(edit rng, lists.after, piece) }
+  lists.replaced.extend([("P", "Y"), ("Q", "Y"), ("Q", "Z")])
+  for edit line in lists.after {
+    if line.part is "P" | "Q" and rng.below(3) == 0 { line.part = ["Y", "Z"][rng.below(2)] }
+  }
+
+  if rng.below(2) == 0 {
+    lists.after = renumbered(lists.after, random_numbering(edit rng, lists.after))
+  }
+
+  if rng.below(2) == 0 { return lists }
+  Revisions {
+    before: lists.after,
+    after: lists.before,
+    replaced: lists.replaced.map(row => (copy row.1, copy row.0)),
+  }
+}
+
+// Moves some of an assembly's lines to a new one, which goes beside it, inside it or both.
+fn with_piece(edit rng: random.Rng, take lines: List<Line>, piece: Text) -> List<Line> {
+  whole = copy lines[rng.below(lines.size)].assembly
+  for edit line in lines {
+    if line.assembly == whole and rng.below(2) == 0 { line.assembly = piece }
+  }
+
+  if not is_assembly(lines, piece) { return lines }
+  is_beside = whole != "TOP" and rng.below(3) > 0
+  if is_beside {
+    lines.append(lines.filter(line => line.part == whole).map(line => Line { ..line, part: piece }))
+  }
+
+  if not is_beside or rng.below(4) == 0 {
+    lines.push(Line { assembly: whole, part: piece, thousandths: 1000 * rng.below(3) })
+  }
+
+  lines
 }
 
 // Any number may replace any other, so there are chains and loops.
@@ -65,10 +106,10 @@ fn random_replacements(edit rng: random.Rng) -> List<(Text, Text)> {
   )
 }
 
-// Gives each subassembly a random number, which may be another's old one.
+// Gives each assembly a random number, which may be another's old one.
 pub fn random_numbering(edit rng: random.Rng, lines: [Line]) -> Map<Text, Text> {
-  numbers = assemblies_of(lines).filter(number => number != "TOP")
-  var others = numbers + ["V", "W", "X"]
+  numbers = assemblies_of(lines)
+  var others = Set.of(numbers + ["V", "W", "X"]).keys()
   rng.shuffle(edit others)
   Map.of_pairs(List.filled_by(numbers.size, at => (numbers[at], others[at])))
 }
@@ -87,10 +128,11 @@ pub fn by_assembly(lines: [Line]) -> Text {
 }
 
 // A subassembly is spelled out where it's first used, and at random after that.
-pub fn indented(edit rng: random.Rng, lines: [Line]) -> Text {
+pub fn indented(edit rng: random.Rng, product: Text, lines: [Line]) -> Text {
   top = rng.below(2)
   var seen = Set<Text>()
-  "level,part,quantity\n{top},TOP,\n" + rows_below(edit rng, lines, ["TOP"], top + 1, edit seen)
+  "level,part,quantity\n{top},{product},\n"
+    + rows_below(edit rng, lines, [product], top + 1, edit seen)
 }
 
 fn rows_below(
@@ -122,8 +164,17 @@ pub fn is_assembly(lines: [Line], number: Str) -> Bool {
   lines.any(line => line.assembly == number)
 }
 
+fn is_top(lines: [Line], number: Str) -> Bool {
+  is_assembly(lines, number) and not lines.any(line => line.part == number)
+}
+
+pub fn product_of(lines: [Line]) -> Text {
+  line = lines.first_where(line => is_top(lines, line.assembly)) else panic("there's no product")
+  line.assembly
+}
+
 pub fn used(lines: [Line], number: Str) -> i128 {
-  if number == "TOP" { return one }
+  if is_top(lines, number) { return one }
   var total: i128 = 0
   for line in lines {
     if line.part == number {
@@ -146,4 +197,12 @@ pub fn amount_of(word: Str) -> i128 {
   expect units.size == 18
   i128(whole.to_int() else panic("not a number")) * one
     + (units.to_int() else panic("not a number"))
+}
+
+// Writes a number as the report should, in its shortest form.
+pub fn text_of(amount: i128) -> Text {
+  if amount < 0 { return "-{text_of(-amount)}" }
+  var text = "{amount / one}.{Int(amount % one).zero_pad(18)}"
+  while text.ends_with("0") { _ = text.pop() }
+  text.trim_suffix(".")
 }

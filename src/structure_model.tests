@@ -1,0 +1,266 @@
+// Checks every line of the printed report against a slow model of the rules in NOTES.md.
+// Which assemblies are paired and which two a move joins are the program's to choose, so the model
+// reads those from the report, checks that they're possible, and works out all the rest.
+import random
+import ./model { report_of, section_of }
+import ./random_lists {
+  Line, Revisions, amount_of, assemblies_of, bought, is_assembly, one, product_of, random_revisions,
+  text_of, used,
+}
+
+// Something with its number in each revision that has it, and its name in the report.
+data Named { name: Text, before: Text?, after: Text? }
+
+// A finished unit has `count` of an assembly, and `each` of an item goes into each of them.
+data Usage { count: i128 = 0, each: i128 = 0, total: i128 = 0 }
+
+// An item in one assembly. `moved` is how much the report moves into it, less what it moves out.
+data Cell { item: Named, is_part: Bool, place: Named, before: Usage, after: Usage, moved: i128 = 0 }
+
+fn Cell.difference(self) -> i128 { @after.total - @before.total }
+
+fn Cell.change(self) -> i128 { @difference() - @moved }
+
+fn Cell.is_edited(self) -> Bool { @before.each != @after.each }
+
+// The number under which the item was lost or gained.
+fn Cell.number(self) -> Text {
+  (if @change() < 0 { @item.before } else { @item.after }) else panic("the item isn't there")
+}
+
+// The text of each structural change of this kind.
+fn entries(printed: Str, kind: Str) -> List<Text> {
+  section_of(printed, "Structural changes")
+    .filter_map(line => copy (try line.strip_prefix(kind.pad_end(12))))
+}
+
+fn halves(text: Str, separator: Str) -> (Text, Text) {
+  (first, some(second)) = text.cut_text(separator) else panic("no '{separator}' in '{text}'")
+  (copy first, copy second)
+}
+
+// The product is first, and the rest are in order of their latest numbers.
+fn places_of(lists: Revisions, printed: Str) -> List<Named> {
+  (old_product, new_product) = (product_of(lists.before), product_of(lists.after))
+  expect printed.starts_with("{old_product} -> {new_product}\n")
+  var old_left = assemblies_of(lists.before).filter(number => number != old_product)
+  var new_left = assemblies_of(lists.after).filter(number => number != new_product)
+  var places = List<Named>()
+  for entry in entries(printed, "renumbered") {
+    (before, after) = halves(entry, " is now ")
+    expect before != after and old_left.has(before) and new_left.has(after)
+    old_left.retain(number => number != before)
+    new_left.retain(number => number != after)
+    places.push(Named { name: "{after} (was {before})", before, after })
+  }
+
+  for number in new_left {
+    before: Text? = if old_left.has(number) { number } else { none }
+    is_reused = before is none and is_assembly(lists.before, number)
+    places.push(Named {
+      name: if is_reused { "{number} (new)" } else { number },
+      before,
+      after: number,
+    })
+  }
+
+  for number in old_left.filter(number => not new_left.has(number)) {
+    name = if is_assembly(lists.after, number) { "{number} (old)" } else { copy number }
+    places.push(Named { name, before: number, after: none })
+  }
+
+  places.sort_by(place => (place.after else place.before else "", place.after is none))
+  [Named { name: new_product, before: old_product, after: new_product }] + places
+}
+
+fn usage_of(lines: [Line], assembly: Text?, number: Text?) -> Usage {
+  thousandths = lines.sum(line => if line.assembly == assembly and line.part == number {
+    line.thousandths
+  } else {
+    0
+  })
+
+  if thousandths == 0 { return Usage {} }
+  count = used(lines, assembly else panic("it has a line"))
+  if count == 0 { return Usage {} }
+  Usage { count, each: one / 1000 * thousandths, total: count * thousandths / 1000 }
+}
+
+// Subassemblies come first, and then parts in order of their numbers.
+fn cells_of(lists: Revisions, places: [Named]) -> List<Cell> {
+  numbers = Set.of((lists.before + lists.after).map(line => line.part)).keys().sorted()
+  parts = numbers.map(number => Named {
+    name: number,
+    before: if is_assembly(lists.before, number) { none } else { number },
+    after: if is_assembly(lists.after, number) { none } else { number },
+  })
+
+  subassemblies = places.map(place => Named { ..place, name: "assembly {place.name}" })
+  var cells = List<Cell>()
+  for at, item in subassemblies + parts {
+    for place in places {
+      before = usage_of(lists.before, place.before, item.before)
+      after = usage_of(lists.after, place.after, item.after)
+      if before.total == 0 and after.total == 0 { continue }
+      cells.push(Cell { item, is_part: at >= places.size, place, before, after })
+    }
+  }
+
+  cells
+}
+
+// The ends are positions in the list of cells.
+data Move { source: Size, target: Size, amount: i128 }
+
+fn moves_of(printed: Str, cells: [Cell]) -> List<Move> {
+  var moves = List<Move>()
+  for entry in entries(printed, "moved") {
+    (amount, rest) = halves(entry, " ")
+    (item, ends) = halves(rest, " from ")
+    (source, target) = halves(ends, " to ")
+    expect not moves.any(move => move.source == position(cells, item, source))
+    moves.push(move_of(cells, item, source, target, amount))
+  }
+
+  for entry in entries(printed, "divided") {
+    (item, rest) = halves(entry, " from ")
+    (source, shares) = halves(rest, ": ")
+    expect shares.contains(", ")
+      and not moves.any(move => move.source == position(cells, item, source))
+    for share in shares.split_text(", ") {
+      (amount, target) = halves(share, " to ")
+      moves.push(move_of(cells, item, source, target, amount))
+    }
+  }
+
+  moves
+}
+
+fn move_of(cells: [Cell], item: Str, source: Str, target: Str, amount: Str) -> Move {
+  Move {
+    source: position(cells, item, source),
+    target: position(cells, item, target),
+    amount: amount_of(amount),
+  }
+}
+
+fn position(cells: [Cell], item: Str, place: Str) -> Size {
+  cells.find_where(cell => cell.item.name == item and cell.place.name == place)
+    else panic("neither revision has {item} in {place}")
+}
+
+// A move takes no more than was lost and gives no more than was gained, and no overlap is left.
+fn apply_moves(edit cells: List<Cell>, moves: [Move]) {
+  for move in moves {
+    expect move.amount > 0
+    cells[move.source].moved -= move.amount
+    cells[move.target].moved += move.amount
+    expect cells[move.source].change() <= 0 and cells[move.target].change() >= 0
+  }
+
+  for loss in cells.filter(cell => cell.change() < 0) {
+    expect not cells.any(gain => gain.item == loss.item and gain.change() > 0)
+  }
+}
+
+// Whether the table leads from one number to the other.
+fn leads(replaced: [(Text, Text)], from: Str, to: Str) -> Bool {
+  var reached = Set<Text>()
+  for _ in replaced {
+    for (old_number, new_number) in replaced {
+      if old_number == from or reached.has(old_number) { reached.add(new_number) }
+    }
+  }
+
+  from != to and reached.has(to)
+}
+
+// A loss and a gain that replaces it, as positions in the list of cells.
+data Link { loss: Size, gain: Size }
+
+fn Link.touches(self, at: Size) -> Bool { @loss == at or @gain == at }
+
+fn links_of(cells: [Cell], replaced: [(Text, Text)]) -> List<Link> {
+  var possible = List<Link>()
+  for loss, lost in cells {
+    for gain, gained in cells {
+      if lost.change() >= 0 or gained.change() <= 0 { continue }
+      if leads(replaced, lost.number(), gained.number()) { possible.push(Link { loss, gain }) }
+    }
+  }
+
+  near = possible.filter(link => cells[link.loss].place == cells[link.gain].place)
+  near
+    + possible.filter(far => not near.any(link => link.touches(far.loss) or link.touches(far.gain)))
+}
+
+// The numbers at the other ends of a cell's links.
+fn counterparts(cells: [Cell], links: [Link], at: Size) -> List<Text> {
+  others = links.filter(link => link.touches(at)).map(link => link.loss + link.gain - at).sorted()
+  numbers = Set.of(others.map(other => cells[other].number())).keys()
+  if cells[at].change() < 0 { numbers.sorted() } else { numbers }
+}
+
+fn in_words(names: [Text]) -> Text {
+  if names is [name] { return name }
+  "{names[0]}{if names.size == 2 { " and " } else { ", " }}{in_words(names[1..])}"
+}
+
+fn signed(amount: i128) -> Text {
+  if amount > 0 { "+{text_of(amount)}" } else { text_of(amount) }
+}
+
+fn Usage.figures(self) -> Text {
+  if @total == 0 or @count == one { text_of(@each) } else { "{text_of(@count)} x {text_of(@each)}" }
+}
+
+fn Cell.figures(self) -> Text {
+  "in {@place.name} ({@before.figures()} -> {@after.figures()})"
+}
+
+fn explained(cells: [Cell], links: [Link], at: Size) -> Text {
+  cell = cells[at]
+  var text = cell.figures()
+  if cell.moved > 0 { text.add(", besides {text_of(cell.moved)} moved in") }
+  if cell.moved < 0 { text.add(", besides {text_of(-cell.moved)} moved out") }
+  others = counterparts(cells, links, at)
+  if others.is_empty() { return text }
+  "{text}, {if cell.change() < 0 { "replaced by" } else { "replacing" }} {in_words(others)}"
+}
+
+// Returns the lines of the net changes, and those of the parts that are no longer needed.
+fn expected_purchases(lists: Revisions, cells: [Cell], links: [Link]) -> (List<Text>, List<Text>) {
+  var net = List<Text>(), unneeded = List<Text>()
+  positions = List.filled_by(cells.size, at => at).filter(at => cells[at].is_part)
+  for number, its_cells in positions.group_by(at => copy cells[at].item.name) {
+    (before, after) = (bought(lists.before, number), bought(lists.after, number))
+    if before == after { continue }
+    net.push("{number}: {signed(after - before)} ({text_of(before)} -> {text_of(after)})")
+    for at in its_cells.filter(at => cells[at].change() != 0) {
+      net.push("    {signed(cells[at].change())} {explained(cells, links, at)}")
+    }
+
+    if used(lists.after, number) > 0 { continue }
+    successors = Set.of(its_cells.flat_map(at => counterparts(cells, links, at))).keys().sorted()
+    unneeded.push(
+      if successors.is_empty() { number } else { "{number} (replaced by {in_words(successors)})" }
+    )
+  }
+
+  (net, unneeded)
+}
+
+fn check_report(lists: Revisions) {
+  printed = report_of(lists)
+  var cells = cells_of(lists, places_of(lists, printed))
+  apply_moves(edit cells, moves_of(printed, cells))
+  links = links_of(cells, lists.replaced)
+  (net, unneeded) = expected_purchases(lists, cells, links)
+  expect section_of(printed, "Net change per finished unit") == net
+  expect section_of(printed, "No longer needed") == unneeded
+}
+
+test "every line of the report agrees with the model" (seed: u32) {
+  var rng = random.new(seed)
+  for _ in 0..5 { check_report(random_revisions(edit rng)) }
+}
