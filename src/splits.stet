@@ -86,9 +86,11 @@ fn find(transfers: [Transfer], places: [Place], after: Revision) -> List<Split> 
 }
 
 fn contains_any(revision: Revision, assembly: Text, others: [Text]) -> Bool {
-  inside = graph.reachable(
-    [assembly],
-    outer => revision.assemblies[outer].keys().filter(number => revision.is_assembly(number)),
-  )
+  inside = graph.reachable([assembly], outer => {
+    revision.assemblies[outer]
+      .filter((number, quantity) => revision.is_assembly(number) and not quantity.is_zero())
+      .keys()
+  })
+
   others.any(other => inside.has(other))
 }

@@ -21,6 +21,10 @@ test "one piece may keep the number" {
   expect splits("T: A; A: P Q R S", "T: A B; A: P Q; B: R S") == "A=A+B"
 }
 
+test "a line with a quantity of 0 doesn't put a piece inside the whole" {
+  expect splits("T: A; A: P Q R S", "T: A B; A: P Q B*0; B: R S") == "A=A+B"
+}
+
 test "two of an assembly become one each of two" {
   expect splits("T: W*2; W: P Q R", "T: F B; F: P Q R; B: P Q R COG") == "W=B+F"
 }

@@ -250,17 +250,164 @@ fn expected_purchases(lists: Revisions, cells: [Cell], links: [Link]) -> (List<T
   (net, unneeded)
 }
 
-fn check_report(lists: Revisions) {
+// What's printed for one cell, apart from its moves and substitutions.
+fn cell_entries(cells: [Cell], links: [Link], at: Size) -> List<(Text, Text)> {
+  cell = cells[at]
+  if not cell.is_edited() { return [] }
+  if cell.difference() == 0 { return [("regrouped", "{cell.item.name} {cell.figures()}")] }
+  if cell.is_part or cell.change() == 0 { return [] }
+  kind = if cell.before.total == 0 {
+    "added"
+  } else if cell.after.total == 0 {
+    "removed"
+  } else {
+    "quantity"
+  }
+
+  [(kind, "{signed(cell.change())} {cell.item.name} {explained(cells, links, at)}")]
+}
+
+// The parts that one revision buys and the other builds.
+fn bought_and_built(buying: [Line], building: [Line]) -> List<Text> {
+  assemblies_of(building)
+    .filter(number => bought(buying, number) > 0 and used(building, number) > 0)
+}
+
+// Each group is the cells that are joined by links, directly or through each other.
+fn substitutions_of(links: [Link]) -> List<List<Size>> {
+  var groups = List<List<Size>>()
+  for link in links {
+    joined = groups.filter(group => group.any(at => link.touches(at))).flat_map(group => group)
+    groups.retain(group => not group.any(at => link.touches(at)))
+    groups.push(Set.of(joined + [link.loss, link.gain]).keys().sorted())
+  }
+
+  groups
+}
+
+fn substitution_text(group: [Cell]) -> Text {
+  is_in_place = group.all(cell => cell.place == group[0].place)
+  sides = [true, false].map(is_loss => {
+    in_words(group.filter(cell => (cell.change() < 0) == is_loss).map(cell => {
+      amount = "{text_of(max(cell.change(), -cell.change()))} {cell.number()}"
+      if is_in_place { amount } else { "{amount} in {cell.place.name}" }
+    }))
+  })
+
+  sides.join(" by ") + if is_in_place { " in {group[0].place.name}" } else { "" }
+}
+
+// Some of one cell has become some of another, by a move or a substitution.
+data Transfer { source: Cell, target: Cell }
+
+fn transfers_of(cells: [Cell], moves: [Move], groups: [List<Size>]) -> List<Transfer> {
+  var transfers =
+    moves.map(move => Transfer { source: cells[move.source], target: cells[move.target] })
+  for group in groups {
+    losses = group.filter(at => cells[at].change() < 0)
+    gains = group.filter(at => cells[at].change() > 0)
+    if losses.size > 1 and gains.size > 1 { continue }
+    for loss in losses {
+      for gain in gains {
+        transfers.push(Transfer { source: cells[loss], target: cells[gain] })
+      }
+    }
+  }
+
+  transfers
+}
+
+fn is_inside(lines: [Line], inner: Str, outer: Str) -> Bool {
+  lines.any(line => {
+    line.assembly == outer
+      and line.thousandths > 0
+      and (line.part == inner or is_inside(lines, inner, line.part))
+  })
+}
+
+// The pieces of an assembly, given its number in the other revision if it lives on, and the numbers
+// that went from it to each assembly that's only there.
+fn pieces_of(lines: [Line], heir: Text?, inherited: [(Text, Text)]) -> List<Text> {
+  pieces = assemblies_of(lines).filter(piece => {
+    parts = Set.of(
+      lines.filter(line => line.assembly == piece and line.thousandths > 0).map(line => line.part)
+    )
+    2 * parts.count(part => inherited.has((piece, copy part))) > parts.size
+  })
+
+  if heir is some(number) and not pieces.any(piece => is_inside(lines, piece, number)) {
+    return (pieces + [number]).sorted()
+  }
+
+  pieces
+}
+
+fn split_entries(lists: Revisions, place: Named, transfers: [Transfer]) -> List<(Text, Text)> {
+  var found = List<(Text, Text)>()
+  given = transfers
+    .filter(each => each.source.place == place and each.target.place.before is none)
+    .filter_map(each => (try each.target.place.after, try each.target.item.after))
+  pieces = pieces_of(lists.after, place.after, given)
+  if place.before is some(whole) and pieces.size >= 2 {
+    found.push(("split", "{whole} into {in_words(pieces)}"))
+  }
+
+  taken = transfers
+    .filter(each => each.target.place == place and each.source.place.after is none)
+    .filter_map(each => (try each.source.place.before, try each.source.item.before))
+  origins = pieces_of(lists.before, place.before, taken)
+  if place.after is some(whole) and origins.size >= 2 {
+    found.push(("merged", "{in_words(origins)} into {whole}"))
+  }
+
+  found
+}
+
+// The program chooses these, and the model works out the other kinds.
+const chosen_kinds: List<Text> = ["renumbered", "moved", "divided"]
+
+// Returns the kinds of structural change that the report has.
+fn check_report(lists: Revisions) -> List<Text> {
   printed = report_of(lists)
-  var cells = cells_of(lists, places_of(lists, printed))
-  apply_moves(edit cells, moves_of(printed, cells))
+  places = places_of(lists, printed)
+  var cells = cells_of(lists, places)
+  moves = moves_of(printed, cells)
+  apply_moves(edit cells, moves)
   links = links_of(cells, lists.replaced)
   (net, unneeded) = expected_purchases(lists, cells, links)
   expect section_of(printed, "Net change per finished unit") == net
   expect section_of(printed, "No longer needed") == unneeded
+
+  var expected = List<(Text, Text)>()
+  for at in 0..cells.size { expected.append(cell_entries(cells, links, at)) }
+  for number in bought_and_built(lists.after, lists.before) {
+    expected.push(("now bought", number))
+  }
+
+  for number in bought_and_built(lists.before, lists.after) { expected.push(("now built", number)) }
+  groups = substitutions_of(links)
+  for group in groups {
+    expected.push(("replaced", substitution_text(group.map(at => cells[at]))))
+  }
+
+  transfers = transfers_of(cells, moves, groups)
+  for place in places { expected.append(split_entries(lists, place, transfers)) }
+
+  structure =
+    section_of(printed, "Structural changes").map(line => (copy line[..12].trim(), copy line[12..]))
+  expect structure.filter(entry => not chosen_kinds.has(entry.0)).sorted() == expected.sorted()
+  structure.map(entry => entry.0)
 }
 
 test "every line of the report agrees with the model" (seed: u32) {
   var rng = random.new(seed)
-  for _ in 0..5 { check_report(random_revisions(edit rng)) }
+  for _ in 0..5 { _ = check_report(random_revisions(edit rng)) }
+}
+
+test "the random lists reach every kind of structural change" {
+  var rng = random.new(1), kinds = Set<Text>()
+  for _ in 0..300 { kinds.extend(check_report(random_revisions(edit rng))) }
+  expect kinds.keys().sorted().join(", ")
+    == "added, divided, merged, moved, now bought, now built, quantity, regrouped, removed, "
+      + "renumbered, replaced, split"
 }
