@@ -77,6 +77,18 @@ pub fn Comparison.counterparts(self, item: Item, change: Change) -> List<Text> {
   @substitutions.counterparts_of(difference_of(@places, item, change.row.place, change.amount))
 }
 
+// The parts of which more or less has to be bought. A part that only moved isn't among them.
+pub fn Comparison.purchase_changes(self) -> List<Account> {
+  claim result.all_distinct(account => account.item)
+  claim every account in result { account.item is :part(_) and @accounts.has(account) }
+  claim every number: Text {
+    (any account in result { account.item == :part(number) })
+      == (@before.buys(number) != @after.buys(number))
+  }
+
+  @accounts.filter(account => account.item is :part(_) and not account.changes.is_empty())
+}
+
 // The parts that were bought for the old revision, and that the new one neither buys nor builds.
 pub fn Comparison.no_longer_needed(self) -> List<Account> {
   claim every account in result { account.item is :part(_) }

@@ -41,6 +41,11 @@ test "an edited line is a likelier move than one more of an assembly" {
     == ["+1 A T", "4 P B>C", "+4 P A"]
 }
 
+test "a part that only moved, and an assembly, aren't purchase changes" {
+  changed = compared("T: A P*2 Q; A: X", "T: A*2 Q*3; A: X*0.5 P").purchase_changes()
+  expect changed.map(account => account.item) == [:part("Q")]
+}
+
 test "a part is no longer needed only if it's gone from everywhere" {
   expect unneeded("T: A P Q; A: P X", "T: A; A: P X") == [:part("Q")]
   expect unneeded("T: P Q*0", "T: P*0 X") == [:part("P")]

@@ -164,9 +164,8 @@ fn is_built(revision: Revision, number: Str) -> Bool {
 
 fn net_changes(comparison: Comparison) -> List<Text> {
   var lines = List<Text>()
-  for account in comparison.accounts {
-    :part(number) = account.item else continue
-    if account.changes.is_empty() { continue }
+  for account in comparison.purchase_changes() {
+    number = item_name(comparison, account.item)
     net = account.new_total.minus(account.old_total)
     lines.push("{number}: {net.signed()} ({account.old_total} -> {account.new_total})")
     for change in account.changes {
