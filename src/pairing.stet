@@ -25,6 +25,12 @@ pub fn pair_assemblies(
   after: Revision,
   replacements: Replacements,
 ) -> List<Place> {
+  // However the guesses go, no assembly is left out or paired twice.
+  claim every number: Text {
+    result.count(place => place.before == number) == Int(before.assemblies.has(number))
+      and result.count(place => place.after == number) == Int(after.assemblies.has(number))
+  }
+
   var shapes = Map<Outline, Shape>()
   var pairs = Pairs {
     before: Side.of(before, replacements, edit shapes),
@@ -39,12 +45,7 @@ pub fn pair_assemblies(
   pairs.add_alike(replacements)
   pairs.add_by_number_alone(replacements)
 
-  var places = before.bottom_up.map(number => Place {
-    before: number,
-    after: pairs.before.partners.get(number),
-  })
-
-  places.append(pairs.after.free().map(number => Place { before: none, after: number }))
+  var places = pairs.places()
   places.sort_by(place => (place.before != before.product, place.number(), place.after is none))
   places
 }
@@ -58,14 +59,19 @@ type Outline = List<(Text, Int, Text)>
 
 // One revision's assemblies, and the partners that they have so far.
 type Side { revision: read Revision, shapes: Map<Text, Shape>, partners: Map<Text, Text> = Map() }
+  claim every number: Text { @shapes.has(number) == @revision.assemblies.has(number) }
 
 fn Side.of(
   revision: Revision,
   replacements: Replacements,
   edit known: Map<Outline, Shape>,
 ) -> Side {
+  claim identical(result.revision, revision) and result.partners.is_empty()
+
   var shapes = Map<Text, Shape>()
-  for assembly in revision.bottom_up {
+  for at, assembly in revision.bottom_up {
+    invariant every number: Text { shapes.has(number) == revision.bottom_up[..at].has(number) }
+
     outline = revision.assemblies[assembly].map((number, quantity) => {
       if shapes.get(number) is some(shape) { return ("", Int(shape), quantity.text()) }
       (replacements.family(number), -1, quantity.text())
@@ -79,7 +85,13 @@ fn Side.of(
 
 fn Side.is_free(self, number: Str) -> Bool { @shapes.has(number) and not @partners.has(number) }
 
-fn Side.free(self) -> List<Text> { @shapes.keys().filter(number => @is_free(number)).sorted() }
+fn Side.free(self) -> List<Text> {
+  claim every number: Text {
+    result.count(each => each == number) == Int(@is_free(number))
+  }
+
+  @shapes.keys().filter(number => @is_free(number)).sorted()
+}
 
 fn Side.free_inside(self, assembly: Str) -> List<Text> {
   contents = @revision.assemblies[assembly]
@@ -113,6 +125,63 @@ fn Side.profile(self, assembly: Text, replacements: Replacements, is_old: Bool) 
 }
 
 type Pairs { before: Side, after: Side }
+  claim every old_number: Text {
+    every new_number: Text {
+      (@before.partners.get(old_number) == new_number)
+        == (@after.partners.get(new_number) == old_number)
+    }
+  }
+  claim every number: Text {
+    if @before.partners.has(number) { @before.shapes.has(number) }
+  }
+  claim every number: Text {
+    if @after.partners.has(number) { @after.shapes.has(number) }
+  }
+
+fn Pairs.places(self) -> List<Place> {
+  claim every number: Text {
+    result.count(place => place.before == number) == Int(@before.shapes.has(number))
+      and result.count(place => place.after == number) == Int(@after.shapes.has(number))
+  }
+
+  spec order = @before.revision.bottom_up
+  prove every number: Text {
+    order.count(each => each == number) == Int(order.has(number))
+  } by {
+    occurs_once(order, number)
+  }
+
+  continued = @before.revision.bottom_up.map(number => Place {
+    before: number,
+    after: @before.partners.get(number),
+  })
+
+  prove every number: Text {
+    continued.count(place => place.before == number) == order.count(each => each == number)
+  }
+
+  prove every number: Text {
+    if @after.partners.get(number) is some(partner) {
+      continued.count(place => place.after == number) == order.count(each => each == partner)
+    } else {
+      continued.count(place => place.after == number) == 0
+    }
+  }
+
+  free = @after.free()
+  added = free.map(number => Place { before: none, after: number })
+  prove every number: Text {
+    added.count(place => place.after == number) == free.count(each => each == number)
+  }
+
+  prove every number: Text { added.count(place => place.before == number) == 0 }
+  continued + added
+}
+
+proof fn occurs_once(numbers: [Text], number: Text) {
+  require numbers.all_distinct(each => each)
+  claim numbers.count(each => each == number) == Int(numbers.has(number))
+}
 
 // Does nothing unless both are assemblies without a partner.
 fn Pairs.add_if_free(edit self, old_number: Str, new_number: Str) {
