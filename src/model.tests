@@ -3,8 +3,8 @@ import random
 import ./comparison
 import ./parts_list
 import ./random_lists {
-  Line, Revisions, amount_of, bought, by_assembly, indented, product_of, random_numbering,
-  random_revisions, renumbered, used,
+  Line, Revisions, amount_of, assemblies_of, bought, by_assembly, indented, product_of,
+  random_numbering, random_revisions, renumbered, used,
 }
 import ./replacements { Replacements }
 import ./report
@@ -76,6 +76,34 @@ test "renumbering the assemblies changes nothing that's bought" (seed: u32) {
     after = renumbered(lists.before, random_numbering(edit rng, lists.before))
     printed = report_of(Revisions { ..lists, after })
     expect net_changes_of(printed).is_empty() and section_of(printed, "No longer needed").is_empty()
+  }
+}
+
+test "assemblies that were only renumbered are reported as just that" (seed: u32) {
+  var rng = random.new(seed)
+  for _ in 0..5 {
+    // Identical assemblies can't always be told apart, so give each a label of its own.
+    lines = random_revisions(edit rng).before
+    before = lines + assemblies_of(lines)
+      .map(number => Line { assembly: number, part: "LABEL-{number}", thousandths: 1000 })
+    numbering = random_numbering(edit rng, before)
+    printed = report_of(Revisions { before, after: renumbered(before, numbering), replaced: [] })
+    expected = numbering
+      .filter(
+        (old_number, new_number) => old_number != new_number and old_number != product_of(before)
+      )
+      .map((old_number, new_number) => "renumbered  {old_number} is now {new_number}")
+    expect section_of(printed, "Structural changes").sorted() == expected.sorted()
+  }
+}
+
+test "a revision has no changes from itself, whatever the table says" (seed: u32) {
+  var rng = random.new(seed)
+  for _ in 0..5 {
+    lists = random_revisions(edit rng)
+    printed = report_of(Revisions { ..lists, after: lists.before })
+    expect printed.lines().filter(line => line.starts_with(" "))
+      == ["  (none)", "  (none)", "  (none)"]
   }
 }
 

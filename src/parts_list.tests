@@ -12,6 +12,16 @@ test "a spreadsheet's export is read as it is" {
   expect parse(text).assemblies == revision_of("BIKE: WHEEL*2; WHEEL: OIL,5W*0.5").assemblies
 }
 
+test "part numbers that differ in case or in a leading zero are different parts" {
+  parsed = parse("assembly,part,quantity\nT,m5,1\nT,M5,2\nT,07,3\nT,7,4\n")
+  expect ["m5", "M5", "07", "7"].map(number => parsed.total(number).text()) == ["1", "2", "3", "4"]
+}
+
+test "a column can't be given twice" {
+  expect refusal_of("assembly,part,quantity,Quantity\nT,P,1,5\n")
+    == "line 1: two columns have the same name"
+}
+
 test "a mistake is reported with its line" {
   header = "assembly,part,quantity\n"
   expect refusal_of("{header}A,B,1\nA,C,-2\n")

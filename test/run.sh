@@ -32,3 +32,14 @@ test ! -s out
 
 expect_exit 2 "$PROGRAM" old.csv missing
 expect_text err 'no such file or folder'
+
+# A part number in another encoding is refused, and not read as some other number.
+printf 'assembly,part,quantity\nT,\351,1\n' > latin1.csv
+expect_exit 2 "$PROGRAM" old.csv latin1.csv
+test ! -s out
+
+# A report that was lost doesn't pass for one with no changes.
+if [ -c /dev/full ]; then
+  expect_exit 3 sh -c '"$PROGRAM" old.csv old.csv > /dev/full'
+  expect_text err 'the output is incomplete'
+fi
