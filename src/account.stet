@@ -101,9 +101,6 @@ pub fn settle(item: Item, rows: [Row], is_substituted: fn(Row) -> Bool) -> Accou
 
   ordered =
     in_matching_order(rows.filter(row => not is_substituted(row))) + rows.filter(is_substituted)
-  prove is_permutation(ordered, rows) by {
-    permutation_partition(rows, row => not is_substituted(row), is_substituted)
-  }
 
   settle_in_order(item, rows, ordered)
 }

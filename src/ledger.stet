@@ -84,8 +84,6 @@ pub fn settle(uses: [Use]) -> Ledger {
   var old_total = Quantity.whole(0), new_total = Quantity.whole(0)
   var moves = List<Move>(), changes = List<Change>()
   for use in uses {
-    invariant follow(uses, moves, changes)
-
     old_total = old_total.plus(use.before)
     new_total = new_total.plus(use.after)
     next = Change { place: use.place, amount: use.after.minus(use.before) }

@@ -42,7 +42,6 @@ pub fn Quantity.of_units(units: Integer, places: Size) -> Quantity {
 
     division = digits.div_rem_truncated(Integer.from_int(10)) else panic("10 isn't 0")
     if not division.remainder.is_zero() { break }
-    proof unit_scales(shortest - 1, shortest)
     digits = division.quotient
     shortest -= 1
   }
@@ -163,16 +162,10 @@ fn Quantity.unsigned_text(self) -> Text {
 
   spec bare = decimal(@digits.magnitude.value())
   digits = @digits.magnitude.decimal().pad_start(@places + 1, '0')
-  proof decimal_back(@digits.magnitude.value())
   proof zeros_add_nothing(@places + 1 - bare.char_count(), bare)
-  prove value_of_digits(digits, 10) == @digits.magnitude.value()
-  prove every c in digits.bytes { '0' <= c <= '9' }
   point = digits.size - @places
   if @places == 0 { return digits }
-  text = "{digits[..point]}.{digits[point..]}"
-  prove text.find_or_end('.') == point
-  prove text.bytes[..point] + text.bytes[point + 1..] == digits.bytes
-  text
+  "{digits[..point]}.{digits[point..]}"
 }
 
 // Like `text`, but a quantity above zero begins with +.

@@ -215,6 +215,5 @@ fn in_place_order(rows: Map<PlaceId, Row>) -> List<Row> {
   claim result.sum(row => row.after.value()) == rows.values().sum(row => amount_on(:after, row))
 
   sorted = rows.values().sorted_by(row => row.place)
-  proof permutation_distinct(sorted, rows.values(), row => row.place)
   sorted
 }

@@ -16,7 +16,6 @@ proof fn same_amounts(rows: [Row], ordered: [Row], uses: [ledger.Use]) {
   claim uses.sum(use => use.after.value()) == rows.sum(row => row.after.value())
   claim every at, row in rows { ledger.difference_at(uses, row.place) == row.gain() } by {
     same_differences(ordered, uses, row.place)
-    permutation_sum(ordered, rows, other => if other.place == row.place { other.gain() } else { 0 })
     only_row(rows, at)
   }
 
@@ -27,7 +26,6 @@ proof fn same_amounts(rows: [Row], ordered: [Row], uses: [ledger.Use]) {
   }
 
   same_differences(ordered, uses, 0)
-  permutation_has_same_items(ordered, rows)
 }
 
 proof fn same_differences(rows: [Row], uses: [ledger.Use], place: Int) {
@@ -45,8 +43,6 @@ proof fn same_differences(rows: [Row], uses: [ledger.Use], place: Int) {
 proof fn only_row(rows: [Row], at: Int) {
   require are_in_order(rows), 0 <= at < rows.size
   claim rows.sum(row => if row.place == rows[at].place { row.gain() } else { 0 }) == rows[at].gain()
-
-  sum_differs_at(rows, at, row => if row.place == rows[at].place { row.gain() } else { 0 }, _ => 0)
 }
 
 proof fn count_by_pieces(groups: [List<Row>], one: Row) {

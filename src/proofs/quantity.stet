@@ -4,8 +4,6 @@ part of quantity
 proof fn unit_scales(coarse: Size, fine: Size) {
   require coarse <= fine
   claim unit(coarse) == big.power(10, fine - coarse) * unit(fine)
-
-  big.exponents_add(10, fine - coarse, Size.largest() - fine)
 }
 
 proof fn unit_products(a: Size, b: Size) {
@@ -24,7 +22,6 @@ proof fn differ(coarse: Quantity, fine: Quantity) {
   unit_scales(coarse.places, fine.places - 1)
   unit_scales(fine.places - 1, fine.places)
   tenths = coarse.digits.value() * big.power(10, fine.places - 1 - coarse.places)
-  prove coarse.value() == 10 * tenths * unit(fine.places)
   prove fine.digits.value() != 10 * tenths
 }
 

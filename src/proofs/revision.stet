@@ -12,20 +12,13 @@ proof fn rules_out_loop(
   require are_lines_of(lines, assemblies)
   claim not is_loop(lines, chain)
 
-  if is_loop(lines, chain) {
-    prove every at in 1..chain.size { holds(assemblies, chain[at - 1], chain[at]) }
-    prove holds(assemblies, chain[0], chain[1])
-    descends(assemblies, order, chain, chain.size - 1)
-  }
+  if is_loop(lines, chain) { descends(assemblies, order, chain, chain.size - 1) }
 }
 
 proof fn descends(assemblies: Map<Text, Contents>, order: [Text], chain: [Text], steps: Int) {
   require is_bottom_up(assemblies, order), 1 <= steps < chain.size, assemblies.has(chain[steps])
   require every at in 1..chain.size { holds(assemblies, chain[at - 1], chain[at]) }
   claim (order.find(chain[steps]) else 0) < (order.find(chain[0]) else 0)
-
-  prove holds(assemblies, chain[steps - 1], chain[steps])
-  prove order.has(chain[steps - 1]) and order.has(chain[steps])
 
   if steps > 1 { descends(assemblies, order, chain, steps - 1) }
 }
