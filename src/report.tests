@@ -42,6 +42,12 @@ test "a change between buying and building" {
   expect structure("T: A B; A: P", "T: A B; B: Q")[..2] == ["now bought  A", "now built   B"]
 }
 
+test "an assembly that's listed but not used isn't built" {
+  expect structure("T: A P", "T: A*0 P; A: X").is_empty()
+  expect structure("T: A*0 P; A: X", "T: A P").is_empty()
+  expect unneeded_parts(compared("T: A P", "T: A*0 P; A: X")) == ["A"]
+}
+
 test "each net change is explained place by place" {
   expect net_changes(compared("T: A*2 P*6 Q; A: X", "T: A*3 Q*2; A: X P Q")) == [
     "P: -3 (6 -> 3)",
