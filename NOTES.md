@@ -22,6 +22,8 @@ Reading:
 - Part numbers are trimmed, and then compared exactly, including their case.
 - Rows that repeat a part in one assembly are added together.
 - A quantity of 0 means that the part isn't used there. A negative or empty one is refused.
+- A line with a quantity of 0 still makes its assembly one that's built, can still close a loop, and
+  still counts when assemblies are paired or two listings of one are compared.
 - A list with several top assemblies is refused, and so is an indented one that gives a subassembly
   different contents in two places.
 - A file with both a `level` and an `assembly` column is read by level.
@@ -45,6 +47,6 @@ Describing changes:
 - `divided` is a part that moved from one assembly to several. `regrouped` is a line whose quantity
   changed while its assembly's count made up for it exactly.
 - An assembly is `split` if it has two or more pieces. A piece is a new assembly with more than half
-  of its lines from it, or the assembly itself if it doesn't contain those. `merged` is the reverse.
+  of its lines from it, or the assembly itself if it doesn't use those. `merged` is the reverse.
 - A part that's `now built` has a net change down to 0, but isn't listed as no longer needed.
 - A subassembly whose count only follows that of an assembly above it gets no line of its own.

@@ -63,22 +63,42 @@ An assembly that contains itself is refused:
     bomdiff: loop.csv: assembly AXLE contains itself: AXLE -> HUB -> AXLE
 
 ## What's proved and what's tested
-**Proved,** for the step that takes one part's amount in each assembly, before and after, and divides
-the differences into moves and changes (src/ledger.stet):
-- The changes add up exactly to the new total minus the old.
-- If the total is the same, there are no changes, however the part has moved. Otherwise the changes
-  all go the same way as the total.
-- In each assembly, the moves and the changes account for the whole difference.
+The proofs run from the lines that were read out of the files to the accounts that the report is
+printed from. They cover the runs that finish, and rely on the claims of Stet's `big` and `graph`
+libraries.
 
-Working out those amounts, and printing the answer, are only tested.
+**Proved:**
+- Quantities are read, added, subtracted, multiplied and written as digits exactly, at any size
+  (src/quantity.stet).
+- A total is what every assembly holds times that assembly's own total, with one of the finished
+  product, and repeated lines are added together (src/revision.stet).
+- Lines that form a loop are never accepted, or refused for any other reason. Lines with no loop and
+  one finished product are never refused (src/revision.stet).
+- A part has a net change exactly when the two revisions buy different amounts of it. It has just
+  one, and its old and new totals are those amounts. So a move alone is never a purchase, and
+  neither the pairing of assemblies nor the replacements can alter a net change
+  (src/comparison.stet).
+- A part's changes add up exactly to its new total minus its old, and all go the same way. In each
+  of its rows, the moves and the changes account for the whole difference, and a move always goes
+  from a row that lost to one that gained (src/account.stet).
+- A part is no longer needed exactly when it was bought and the new revision uses it nowhere
+  (src/comparison.stet).
+- Pairing leaves no assembly out, and uses none twice (src/pairing.stet).
 
-**Tested:**
-- The printed totals, changes and parts that are no longer needed agree with a slow model, on random
-  lists and replacements. Renumbering assemblies never shows as a purchase.
-- Of all the ways that four assemblies can contain each other, just those with a loop are refused,
-  and the loop that's shown is real.
-- Pairing, splits, merges, substitutions and reading the files are tested by examples. Which
-  assemblies are paired, and which two a move joins, is a best guess that can't affect a net change.
+**Checked at run time:** each loop is compared with the list before it's shown. The graph library
+finds it, and if it weren't real the program would stop with a panic.
 
-Two lists of 100,000 lines take about a second. Pairing is slower when many thousands of assemblies
+**Only tested:**
+- Turning a CSV file into lines. Random lists give the same report in both layouts and in any order,
+  and a loop in either layout is shown correctly. Mistakes in a file are tested by examples.
+- That a row's figures belong to the assembly that it names, the counts of subassemblies in the
+  report, splits, merges, substitutions, and all of the printing. Every line of the report is
+  compared with a slow model, on random lists with quantities down to a thousandth
+  (src/structure_model.tests).
+- That renumbering assemblies never shows as a purchase, and is reported as nothing but a
+  renumbering if their contents tell them apart.
+- Which assemblies are paired once they've been edited, and which two a move joins. These are best
+  guesses, tested by examples.
+
+Two lists of 100,000 lines take a second or two. Pairing is slower when many thousands of assemblies
 are both renumbered and edited: a million such lines take about half a minute.
