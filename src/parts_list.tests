@@ -62,6 +62,12 @@ test "a shared subassembly is spelled out once or every time" {
     == "6"
 }
 
+test "a row that names one assembly and is indented below another is refused" {
+  sorted_by_level = "level,assembly,part,quantity\n0,,BIKE,\n1,BIKE,WHEEL,2\n1,BIKE,FRAME,1\n"
+  expect refusal_of("{sorted_by_level}2,WHEEL,SPOKE,32\n2,FRAME,BOLT,4\n")
+    == "line 5: the column \"assembly\" says WHEEL, but the levels put this row in FRAME"
+}
+
 test "an assembly that's indented below itself is a loop" {
   expect refusal_of(indented(each("0,T, 1,A,1 2,B,1 3,A,1", "0,T, 1,A,1 2,B,1 3,A,1 4,P,1")))
     == "assembly A contains itself: A -> B -> A"
