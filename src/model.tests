@@ -128,6 +128,43 @@ test "indented lists give the same report" (seed: u32) {
   }
 }
 
+// The rows of an indented file, each with the number of the assembly that it's in at its end.
+fn rows_with_assemblies(file: Str) -> List<Text> {
+  var latest = Map<Int, Text>(), rows = List<Text>()
+  for row in file.lines()[1..] {
+    cells = row.split(',').list()
+    level = cells[0].to_int() else panic("not a level")
+    rows.push("{row},{latest.get(level - 1) else ""}")
+    latest[level] = cells[1]
+  }
+
+  rows
+}
+
+fn with_both_columns(rows: [Text]) -> Text { "level,part,quantity,assembly\n{rows.join("\n")}" }
+
+test "however rows are moved or lost, a part is only counted where its row says" (seed: u32) {
+  var rng = random.new(seed)
+  lines = random_revisions(edit rng).before
+  var rows = rows_with_assemblies(indented(edit rng, product_of(lines), lines))
+  expect parts_list.parse(with_both_columns(rows)).assemblies
+    == parts_list.parse(by_assembly(lines)).assemblies
+
+  at = 1 + rng.below(rows.size - 1)
+  match rng.below(3) {
+    0 => rows.sort_by(row => row[0])
+    1 => rows.swap(at, 1 + rng.below(rows.size - 1))
+    else => _ = rows.remove(at)
+  }
+
+  read_back = parts_list.parse(with_both_columns(rows)) catch _ { return }
+  for assembly, contents in read_back.assemblies {
+    for part, _ in contents {
+      expect lines.any(line => line.assembly == assembly and line.part == part)
+    }
+  }
+}
+
 test "a loop in either layout is refused, and the message goes round it" (seed: u32) {
   var rng = random.new(seed)
   var lines = random_revisions(edit rng).before
