@@ -26,7 +26,8 @@ Reading:
   still counts when assemblies are paired or two listings of one are compared.
 - A list with several top assemblies is refused, and so is an indented one that gives a subassembly
   different contents in two places.
-- A file with both a `level` and an `assembly` column is read by level.
+- A file with both a `level` and an `assembly` column is read by level. It's refused if a row below
+  the first names an assembly other than the one that the levels put it in.
 - Numbers that replace each other in a circle are interchangeable, and aren't refused.
 
 Pairing assemblies, in which a part and its replacement count as the same:

@@ -83,12 +83,23 @@ fn read_listings(edit rows: Sheet) -> List<Listing> {
 
     part = rows.part_number("part")
     edit parent = listings[path[depth - 1]]
+    check_assembly(rows, parent.number)
     parent.lines.push(Line { assembly: parent.number, part, quantity: rows.quantity() })
     path.push(listings.size)
     listings.push(Listing { number: part, line_number: rows.line() })
   }
 
   listings
+}
+
+// Levels only mean something in the order that they were exported in. If the rows name their
+// assemblies too, that shows when they've been sorted or filtered since.
+fn check_assembly(rows: Sheet, by_level: Str) {
+  named = rows.cell("assembly")
+  if named.is_empty() or named == by_level { return }
+  fail rows.mistake(
+    "the column \"assembly\" says {named}, but the levels put this row in {by_level}"
+  )
 }
 
 fn level_of(rows: Sheet) -> Int {
