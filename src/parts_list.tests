@@ -22,6 +22,11 @@ test "a column can't be given twice" {
     == "line 1: two columns have the same name"
 }
 
+test "a column that isn't read may be given twice" {
+  expect refusal_of("assembly,description,part,description,quantity\nT,Cart,P,Pin,1\n")
+    == "accepted"
+}
+
 test "a mistake is reported with its line" {
   header = "assembly,part,quantity\n"
   expect refusal_of("{header}A,B,1\nA,C,-2\n")
