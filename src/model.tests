@@ -128,6 +128,30 @@ test "indented lists give the same report" (seed: u32) {
   }
 }
 
+// Puts a few more columns anywhere in the file. Their names and cells often repeat.
+fn with_other_columns(edit rng: random.Rng, file: Str) -> Text {
+  var rows = file.lines().map(row => row.split(',').map(cell => copy cell))
+  for _ in 0..rng.below(5) {
+    at = rng.below(rows[0].size + 1)
+    for edit row in rows {
+      row.insert(at, ["", "Name", " name", "part name", "7", "\"a,\nb\""][rng.below(6)])
+    }
+  }
+
+  rows.map(row => row.join(",")).join("\n")
+}
+
+test "other columns make no difference, whatever they're called" (seed: u32) {
+  var rng = random.new(seed)
+  lists = random_revisions(edit rng)
+  old_file = with_other_columns(edit rng, by_assembly(lists.before))
+  new_file = with_other_columns(edit rng, indented(edit rng, product_of(lists.after), lists.after))
+  rows = lists.replaced.map(row => "{row.0},{row.1}\n").join("")
+  replaced = replacements.parse(with_other_columns(edit rng, "old,new\n{rows}"))
+  found = comparison.compare(parts_list.parse(old_file), parts_list.parse(new_file), replaced)
+  expect report.render(found) == report_of(lists)
+}
+
 // The rows of an indented file, each with the number of the assembly that it's in at its end.
 fn rows_with_assemblies(file: Str) -> List<Text> {
   var latest = Map<Int, Text>(), rows = List<Text>()
