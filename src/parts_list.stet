@@ -4,7 +4,7 @@ import ./revision { Contents, Line, Revision }
 import ./sheet { Mistake, Sheet }
 
 pub fn parse(text: Str) -> Revision {
-  var rows = Sheet.open(text)
+  var rows = Sheet.open(text, ["level", "assembly", "part", "quantity"])
 
   // An indented export may name each row's assembly too. It repeats the rows of a shared
   // subassembly, so reading it by assembly would count them twice.

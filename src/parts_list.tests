@@ -27,6 +27,12 @@ test "a column that isn't read may be given twice" {
     == "accepted"
 }
 
+test "a row must be as wide as the header, unless it's blank" {
+  expect refusal_of("assembly,part,quantity,notes\nT,P,1{each("", ",5,x")}\n")
+    == "line 2: a row has a different number of cells than the header"
+  expect refusal_of("assembly,part,quantity\nT,P,1\n \n,\n") == "accepted"
+}
+
 test "a mistake is reported with its line" {
   header = "assembly,part,quantity\n"
   expect refusal_of("{header}A,B,1\nA,C,-2\n")

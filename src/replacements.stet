@@ -24,7 +24,7 @@ pub fn Replacements.of(rows: [(Text, Text)]) -> Replacements {
 }
 
 pub fn parse(text: Str) -> Replacements {
-  var sheet = Sheet.open(text), rows = List<(Text, Text)>()
+  var sheet = Sheet.open(text, ["old", "new"]), rows = List<(Text, Text)>()
   if not sheet.has_columns(["old", "new"]) {
     fail Mistake { line: 1, message: "expected the columns old and new" }
   }

@@ -9,32 +9,37 @@ pub Mistake is Shown {
   fn text(self) -> Text { "line {@line}: {@message}" }
 }
 
-pub type Sheet { reader: csv.Reader }
+pub type Sheet { reader: csv.Reader, width: Size, positions: Map<Text, Size> }
 
-pub fn Sheet.open(text: Str) -> Sheet {
-  {
-    var reader = csv.named_reader(text, ',')
-    reader.rename_columns(name => unicode.trim(name).lower_ascii())
-    Sheet { reader }
-  } catch e {
-    fail malformed(e)
+// Finds those of `columns` that the header has. The rest of it is ignored, so names may repeat
+// there.
+pub fn Sheet.open(text: Str, columns: [Str]) -> Sheet {
+  var reader = csv.reader(text, ','), positions = Map<Text, Size>()
+  _ = reader.next() catch e { fail malformed(e.line, e.kind) }
+  for at, heading in reader.row {
+    name = unicode.trim(heading).lower_ascii()
+    if not columns.has(name) { continue }
+    if positions.has(name) { fail malformed(reader.line, :duplicate_column) }
+    positions[name] = at
   }
+
+  Sheet { width: reader.row.size, reader, positions }
 }
 
-fn malformed(e: csv.ParseError) -> Mistake {
-  Mistake { line: e.line, message: "{e.kind.message()}" }
+fn malformed(line: Int, kind: csv.ErrorKind) -> Mistake {
+  Mistake { line, message: "{kind.message()}" }
 }
 
-pub fn Sheet.has_columns(self, names: [Str]) -> Bool {
-  names.all(name => @reader.names.any(heading => heading == name))
-}
+pub fn Sheet.has_columns(self, names: [Str]) -> Bool { names.all(name => @positions.has(name)) }
 
 // Moves to the next row that isn't blank, or returns false at the end.
 pub fn Sheet.next(edit self) -> Bool {
   loop {
-    has_row = @reader.next() catch e { fail malformed(e) }
+    has_row = @reader.next() catch e { fail malformed(e.line, e.kind) }
     if not has_row { return false }
-    if @reader.row.any(cell => not unicode.trim(cell).is_empty()) { return true }
+    if @reader.row.all(cell => unicode.trim(cell).is_empty()) { continue }
+    if @reader.row.size != @width { fail malformed(@line(), :wrong_cell_count) }
+    return true
   }
 }
 
@@ -43,7 +48,10 @@ pub fn Sheet.line(self) -> Int { @reader.line }
 pub fn Sheet.mistake(self, take message: Text) -> Mistake { Mistake { line: @line(), message } }
 
 // The current row's cell, trimmed. It's empty if the sheet has no such column.
-pub fn Sheet.cell(self, column: Str) -> Str { unicode.trim(@reader.get(column) else "") }
+pub fn Sheet.cell(self, column: Str) -> Str {
+  at = @positions.get(column) else return ""
+  unicode.trim(@reader.row[at])
+}
 
 // A part number is printed as it is, so it can't hold what a terminal would act on.
 pub fn Sheet.part_number(self, column: Str) -> Text {
