@@ -48,6 +48,16 @@ test "an assembly that's listed but not used isn't built" {
   expect unneeded_parts(compared("T: A P", "T: A*0 P; A: X")) == ["A"]
 }
 
+test "a part is still bought if all that's listed under it has a quantity of 0" {
+  expect net_changes(compared("T: MOTOR", "T: MOTOR; MOTOR: DRAWING*0")).is_empty()
+  expect net_changes(compared("T: MOTOR; MOTOR: DRAWING*0", "T: MOTOR*2; MOTOR: DRAWING*0"))
+    == ["MOTOR: +1 (1 -> 2)", "    +1 in T (1 -> 2)"]
+}
+
+test "lines with a quantity of 0 don't hide a renumbering" {
+  expect structure("T: A; A: P Q", "T: B; B: P Q W*0 X*0 Y*0 Z*0") == ["renumbered  A is now B"]
+}
+
 test "each net change is explained place by place" {
   expect net_changes(compared("T: A*2 P*6 Q; A: X", "T: A*3 Q*2; A: X P Q")) == [
     "P: -3 (6 -> 3)",
