@@ -118,6 +118,28 @@ test "the order of the rows makes no difference" (seed: u32) {
   }
 }
 
+// Lists some things with a quantity of 0, under assemblies and under parts alike.
+fn with_unused_lines(edit rng: random.Rng, lines: [Line]) -> List<Line> {
+  lines + List.filled_by(rng.below(8), _ => {
+    line = lines[rng.below(lines.size)]
+    Line {
+      assembly: if rng.below(2) == 0 { line.assembly } else { line.part },
+      part: "DRAWING-{rng.below(4)}",
+      thousandths: 0,
+    }
+  })
+}
+
+test "more lines with a quantity of 0 make no difference" (seed: u32) {
+  var rng = random.new(seed)
+  for _ in 0..5 {
+    lists = random_revisions(edit rng)
+    before = with_unused_lines(edit rng, lists.before)
+    after = with_unused_lines(edit rng, lists.after)
+    expect report_of(Revisions { ..lists, before, after }) == report_of(lists)
+  }
+}
+
 test "indented lists give the same report" (seed: u32) {
   var rng = random.new(seed)
   for _ in 0..5 {

@@ -17,6 +17,10 @@ pub type Revision {
 }
   claim is_bottom_up(@assemblies, @bottom_up)
   claim is_only_top(@assemblies, @product)
+  // Nothing but the product is left off the purchases unless something really goes into it.
+  claim every number, contents in @assemblies {
+    number == @product or any _, quantity in contents { quantity.value() > 0 }
+  }
   // A total is what each assembly holds, times that assembly's own total. The product's is 1.
   // Since there's no loop, only one set of totals fits.
   claim every number: Text {
