@@ -4,8 +4,9 @@
 - **What do the files look like?** The spec gives no format. They are CSV, as README.md describes.
 - **Does a replacement come with a ratio?** We assume not. The amounts come from the two revisions,
   so the table can explain a change but never alters a number.
-- **What is bought?** Anything that has no contents of its own in that revision. Assemblies are
-  built, so they have no net change and are never listed as no longer needed.
+- **What is bought?** Anything that has no contents of its own in that revision, or only lines
+  with a quantity of 0. So a subassembly that's emptied but still used is shown as `now bought`.
+  Assemblies are built, so they have no net change and are never listed as no longer needed.
 
 ## Rules that must always hold
 1. A part's total per finished unit is exact: quantities are multiplied down every level and added
@@ -22,8 +23,8 @@ Reading:
 - Part numbers are trimmed, and then compared exactly, including their case.
 - Rows that repeat a part in one assembly are added together.
 - A quantity of 0 means that the part isn't used there. A negative or empty one is refused.
-- A line with a quantity of 0 still makes its assembly one that's built, can still close a loop, and
-  still counts when assemblies are paired or two listings of one are compared.
+- A line with a quantity of 0 can still close a loop, keeps what it names from being a second top
+  assembly, and counts when two listings of an assembly are compared. It has no other effect.
 - A list with several top assemblies is refused, and so is an indented one that gives a subassembly
   different contents in two places.
 - A file with both a `level` and an `assembly` column is read by level. It's refused if a row below

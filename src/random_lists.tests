@@ -84,7 +84,7 @@ fn with_piece(edit rng: random.Rng, take lines: List<Line>, piece: Text) -> List
     if line.assembly == whole and rng.below(2) == 0 { line.assembly = piece }
   }
 
-  if not is_assembly(lines, piece) { return lines }
+  if not has_lines(lines, piece) { return lines }
   is_beside = whole != "TOP" and rng.below(3) > 0
   if is_beside {
     lines.append(lines.filter(line => line.part == whole).map(line => Line { ..line, part: piece }))
@@ -157,15 +157,20 @@ fn rows_below(
 fn Line.written(self) -> Text { "{@thousandths / 1000}.{(@thousandths % 1000).zero_pad(3)}" }
 
 pub fn assemblies_of(lines: [Line]) -> List<Text> {
-  Set.of(lines.map(line => line.assembly)).keys().sorted()
+  Set.of(lines.map(line => line.assembly))
+    .keys()
+    .filter(number => is_assembly(lines, number))
+    .sorted()
 }
 
 pub fn is_assembly(lines: [Line], number: Str) -> Bool {
-  lines.any(line => line.assembly == number)
+  is_top(lines, number) or lines.any(line => line.assembly == number and line.thousandths > 0)
 }
 
+fn has_lines(lines: [Line], number: Str) -> Bool { lines.any(line => line.assembly == number) }
+
 fn is_top(lines: [Line], number: Str) -> Bool {
-  is_assembly(lines, number) and not lines.any(line => line.part == number)
+  has_lines(lines, number) and not lines.any(line => line.part == number)
 }
 
 pub fn product_of(lines: [Line]) -> Text {

@@ -16,11 +16,9 @@ pub type Revision {
   totals: Map<Text, Quantity>,
 }
   claim is_bottom_up(@assemblies, @bottom_up)
-  claim is_only_top(@assemblies, @product)
+  claim @assemblies.has(@product)
   // Nothing but the product is left off the purchases unless something really goes into it.
-  claim every number, contents in @assemblies {
-    number == @product or any _, quantity in contents { quantity.value() > 0 }
-  }
+  claim every number, contents in @assemblies { number == @product or has_something(contents) }
   // A total is what each assembly holds, times that assembly's own total. The product's is 1.
   // Since there's no loop, only one set of totals fits.
   claim every number: Text {
@@ -49,7 +47,8 @@ pub Refusal is Shown {
   }
 }
 
-// Lines that repeat a part in one assembly are added together.
+// Lines that repeat a part in one assembly are added together. A line with a quantity of 0 counts
+// in finding a loop and the finished product, and is then left out.
 pub fn Revision.of(lines: [Line]) -> Revision {
   // A list with a loop is refused for that reason, and a loop that's shown is in the list.
   claim every chain: List<Text> {
@@ -57,20 +56,31 @@ pub fn Revision.of(lines: [Line]) -> Revision {
   }
 
   claim if fails Refusal.contains_itself(chain) { is_loop(lines, chain) }
-  claim if succeeds { are_lines_of(lines, result.assemblies) }
+
+  // The revision has every quantity that's listed, and no other.
+  claim if succeeds { is_only_top(gather(lines), result.product) }
+  claim if succeeds {
+    every assembly: Text {
+      every part: Text {
+        held(result.assemblies, assembly, part) == listed(lines, assembly, part)
+      }
+    }
+  }
 
   // Any list with one finished product and no loop is accepted.
   claim every product: Text {
     if is_only_top(gather(lines), product) { succeeds or fails Refusal.contains_itself(_) }
   }
 
-  assemblies = gather(lines)
-  bottom_up = order_bottom_up(assemblies)
+  written = gather(lines)
+  order = order_bottom_up(written)
   prove every chain: List<Text> { not is_loop(lines, chain) } by {
-    rules_out_loop(lines, assemblies, bottom_up, chain)
+    rules_out_loop(lines, written, order, chain)
   }
 
-  product = find_product(assemblies)
+  product = find_product(written)
+  assemblies = without_zeros(written, product)
+  bottom_up = order.filter(number => assemblies.has(number))
   totals = multiply_down(product, assemblies, bottom_up)
   Revision { product, assemblies, bottom_up, totals }
 }
@@ -125,6 +135,58 @@ fn gather(lines: [Line]) -> Map<Text, Contents> {
   }
 
   assemblies
+}
+
+// What has nothing left in it is a part that's bought, such as a motor with a drawing listed below.
+fn without_zeros(written: Map<Text, Contents>, product: Text) -> Map<Text, Contents> {
+  proved require written.has(product)
+  proved require every assembly: Text {
+    every part: Text { held(written, assembly, part) >= 0 }
+  }
+
+  claim result.has(product)
+  claim every number, contents in result {
+    written.has(number) and (number == product or has_something(contents))
+  }
+
+  claim every assembly: Text {
+    every part: Text {
+      held(result, assembly, part) == held(written, assembly, part)
+        and holds(result, assembly, part) == (held(written, assembly, part) > 0)
+    }
+  }
+
+  var assemblies = Map<Text, Contents>()
+  for number, contents in written {
+    invariant _rest.has(product) or assemblies.has(product)
+    invariant every done, kept in assemblies {
+      written.has(done) and not _rest.has(done) and (done == product or has_something(kept))
+    }
+
+    invariant every done: Text {
+      _rest.has(done) or every part: Text {
+        held(assemblies, done, part) == held(written, done, part)
+          and holds(assemblies, done, part) == (held(written, done, part) > 0)
+      }
+    }
+
+    prove every part: Text { amount(contents, part) == held(written, number, part) }
+    used = used_lines(contents)
+    if number == product or not used.is_empty() { assemblies[number] = used }
+  }
+
+  assemblies
+}
+
+fn used_lines(contents: Contents) -> Contents {
+  proved require every part: Text { amount(contents, part) >= 0 }
+  claim result.is_empty() or has_something(result)
+  claim every part: Text {
+    amount(result, part) == amount(contents, part)
+      and result.has(part) == (amount(contents, part) > 0)
+  }
+
+  contents.filter((_, quantity) => not quantity.is_zero())
 }
 
 fn order_bottom_up(assemblies: Map<Text, Contents>) -> List<Text> {
@@ -251,7 +313,7 @@ fn multiply_down(
     invariant every number: Text { amount(totals, number) >= 0 }
 
     spec earlier = totals
-    count = totals[assembly]
+    count = totals.get(assembly) else Quantity.whole(0)  // Only lines of 0 may lead to it.
     add_multiple(edit totals, assemblies[assembly], count)
     prove every user in bottom_up[at..] { not holds(assemblies, assembly, user) }
     prove every user in bottom_up[at..] { amount(totals, user) == amount(earlier, user) }

@@ -10,6 +10,10 @@ pub spec fn held(assemblies: Map<Text, Contents>, assembly: Text, part: Text) ->
   if assemblies.get(assembly) is some(contents) { amount(contents, part) } else { 0 }
 }
 
+spec fn has_something(contents: Contents) -> Bool {
+  any _, quantity in contents { quantity.value() > 0 }
+}
+
 // How much of a part goes directly into all of a finished unit's `users`.
 spec fn taken_by(
   users: [Text],

@@ -67,8 +67,9 @@ fn find(transfers: [Transfer], places: [Place], after: Revision) -> List<Split> 
   var pieces_of = Map<PlaceId, List<Text>>()
   for (source, target), numbers in inherited {
     piece = places[target].number()
-    line_count = after.assemblies[piece].count((_, quantity) => not quantity.is_zero())
-    if 2 * numbers.size > line_count { pieces_of.get_or_insert(source, []).push(piece) }
+    if 2 * numbers.size > after.assemblies[piece].size {
+      pieces_of.get_or_insert(source, []).push(piece)
+    }
   }
 
   var splits = List<Split>()
@@ -87,9 +88,7 @@ fn find(transfers: [Transfer], places: [Place], after: Revision) -> List<Split> 
 
 fn contains_any(revision: Revision, assembly: Text, others: [Text]) -> Bool {
   inside = graph.reachable([assembly], outer => {
-    revision.assemblies[outer]
-      .filter((number, quantity) => revision.is_assembly(number) and not quantity.is_zero())
-      .keys()
+    revision.assemblies[outer].keys().filter(number => revision.is_assembly(number))
   })
 
   others.any(other => inside.has(other))
