@@ -34,6 +34,13 @@ test "a piece's parts may be replaced on the way" {
     == "A=A+B"
 }
 
+test "two splits aren't mixed up by the fasteners that they share" {
+  expect splits(
+    "T: DOOR LID; DOOR: D1 D2 D3 LOCK SCREW*4 NUT*4; LID: L1 L2 L3 PIN SCREW*4 NUT*4",
+    "T: DOOR LID X Y; DOOR: D1 D2 D3; X: LOCK SCREW*4 NUT*4; LID: L1 L2 L3; Y: PIN SCREW*4 NUT*4",
+  ) == "DOOR=DOOR+X LID=LID+Y"
+}
+
 test "a move, a grouping or a borrowed screw isn't a split" {
   expect splits("T: A B; A: P Q; B: R", "T: A B; A: P; B: R Q") == ""
   expect splits("T: A; A: P Q R", "T: A; A: P B; B: C; C: Q R") == ""
