@@ -1,0 +1,52 @@
+// Makes known changes to random lists, and checks that the report tells of just those.
+import random
+import ./model { report_of, section_of }
+import ./random_lists { Line, Revisions }
+
+fn line(assembly: Str, part: Str, count: Int = 1) -> Line {
+  Line { assembly, part, thousandths: 1000 * count }
+}
+
+// Numbers whose order says nothing about what they're given to.
+fn shuffled_numbers(edit rng: random.Rng, prefix: Str, count: Size) -> List<Text> {
+  var numbers = List.filled_by(count, n => "{prefix}{n}")
+  rng.shuffle(edit numbers)
+  numbers
+}
+
+// An assembly gives each piece two parts of its own, and two fasteners that everything uses. With
+// any less of its own, one piece would be like enough to another to be paired with it.
+fn random_split(edit rng: random.Rng, whole: Text, pieces: [Text]) -> Revisions {
+  var before: List<Line> = [line("TOP", whole)]
+  for n in 0..4 { before.push(line(whole, "{whole}-PART-{n}")) }
+  var after = copy before
+  for piece in pieces {
+    after.push(line("TOP", piece))
+    for part in ["{piece}-BASE", "{piece}-CAP", "SCREW", "NUT"] {
+      count = 2 + 2 * rng.below(2)
+      before.push(line(whole, part, count))
+      after.push(line(piece, part, count))
+    }
+  }
+
+  Revisions { before, after, replaced: [] }
+}
+
+fn structure(lists: Revisions) -> List<Text> {
+  section_of(report_of(lists), "Structural changes").sorted()
+}
+
+test "splits and merges that are made together are reported as each is alone" (seed: u32) {
+  var rng = random.new(seed), together = Revisions { before: [], after: [], replaced: [] }
+  var expected = List<Text>()
+  for numbers in shuffled_numbers(edit rng, "A", 12).chunks(3) {
+    var alone = random_split(edit rng, numbers[0], numbers[1..2 + rng.below(2)])
+    if rng.below(3) == 0 { swap(edit alone.before, edit alone.after) }
+    expected.append(structure(alone))
+    together.before.extend(alone.before)
+    together.after.extend(alone.after)
+  }
+
+  expect expected.count(entry => entry.starts_with("split") or entry.starts_with("merged")) == 4
+  expect structure(together) == expected.sorted()
+}
