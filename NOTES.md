@@ -42,6 +42,8 @@ Pairing assemblies, in which a part and its replacement count as the same:
 Describing changes:
 - Wherever one assembly needs less of a part and another needs more, the overlap is a move, even if
   that comes from a change in how many of those assemblies there are.
+- A part that could have moved more than one way follows the parts that had only one way to go, if
+  its amounts then balance exactly. Otherwise a loss goes to a gain of the same size, if there is one.
 - Moves are found before substitutions. So a part that's replaced in one assembly and newly used in
   another is shown as moved, and its replacement as a plain increase.
 - A substitution is a loss together with a gain in a number that replaces it, in the same assembly

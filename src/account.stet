@@ -4,6 +4,7 @@ part proofs/account
 import ./ledger { Move, moved_into }
 import ./pairing { Place, PlaceId }
 import ./quantity { Quantity, multiplied }
+import ./routes { Routes }
 
 // A number that's bought in one revision and built in the other is two items.
 pub type Item = part(Text) | assembly(PlaceId)
@@ -46,6 +47,14 @@ pub spec fn Row.gain(self) -> Int { @after.value() - @before.value() }
 
 // Whether the line itself changed, and not just the count of the assembly that it's in.
 pub fn Row.is_edited(self) -> Bool { @before.each != @after.each }
+
+// The losses and gains of the lines that were edited.
+pub fn edits_of(rows: [Row]) -> List<ledger.Change> {
+  rows
+    .filter(row => row.is_edited())
+    .map(row => ledger.Change { place: row.place, amount: row.difference() })
+    .filter(change => not change.amount.is_zero())
+}
 
 // The share of a row's difference that isn't a move.
 pub data Change { row: Row, amount: Quantity }
@@ -95,14 +104,13 @@ spec fn changed_at(changes: [Change], place: Int) -> Int {
   changes.sum(change => if change.row.place == place { change.amount.value() } else { 0 })
 }
 
-pub fn settle(item: Item, rows: [Row], is_substituted: fn(Row) -> Bool) -> Account {
+pub fn settle(item: Item, rows: [Row], known: Routes, is_substituted: fn(Row) -> Bool) -> Account {
   proved require are_in_order(rows)
   claim result.item == item and result.rows == rows
 
-  ordered =
-    in_matching_order(rows.filter(row => not is_substituted(row))) + rows.filter(is_substituted)
-
-  settle_in_order(item, rows, ordered)
+  movable = rows.filter(row => not is_substituted(row))
+  groups = known.balanced_groups(edits_of(movable))
+  settle_in_order(item, rows, in_matching_order(movable, groups) + rows.filter(is_substituted))
 }
 
 fn settle_in_order(item: Item, rows: [Row], ordered: [Row]) -> Account {
@@ -172,24 +180,33 @@ fn row_at(rows: [Row], place: PlaceId) -> Row {
   rows[rows.partition_point(row => row.place < place)]
 }
 
-// Identical parts can't be told apart, so this chooses the likeliest moves. Lines that were edited
-// are matched first, and among those, a loss and a gain of the same size go side by side.
-fn in_matching_order(rows: [Row]) -> List<Row> {
+// When a row is matched: each balanced group goes first, then the other edited lines, then the
+// rest.
+type Turn = (Int, Size)
+
+fn turn_of(row: Row, groups: Map<PlaceId, Size>) -> Turn {
+  if groups.get(row.place) is some(group) { return (0, group) }
+  if row.is_edited() { (1, 0) } else { (2, 0) }
+}
+
+// Identical parts can't be told apart, so this chooses the likeliest moves. Rows go by their turns,
+// and in each turn, a loss and a gain of the same size go side by side.
+fn in_matching_order(rows: [Row], groups: Map<PlaceId, Size>) -> List<Row> {
   claim is_permutation(result, rows)
 
-  var waiting = Map<(Bool, Quantity), List<Row>>(), ordered = List<Row>()
+  var waiting = Map<(Turn, Quantity), List<Row>>(), ordered = List<Row>()
   for at, row in rows {
     invariant every one: Row {
       ordered.count_of(one) + waiting.values().sum(group => group.count_of(one))
         == rows[..at].count_of(one)
     }
 
-    difference = row.difference()
+    (turn, difference) = (turn_of(row, groups), row.difference())
     opposite = Quantity.whole(0).minus(difference)
-    if waiting.get_or_insert((row.is_edited(), opposite), []).pop() is some(twin) {
+    if waiting.get_or_insert((turn, opposite), []).pop() is some(twin) {
       ordered.extend([twin, row])
     } else {
-      waiting.get_or_insert((row.is_edited(), difference), []).push(row)
+      waiting.get_or_insert((turn, difference), []).push(row)
     }
   }
 
@@ -203,5 +220,5 @@ fn in_matching_order(rows: [Row]) -> List<Row> {
   ordered.append(unmatched.sorted_by(row => row.place))
   prove every one: Row { ordered.count_of(one) == rows.count_of(one) }
   prove is_permutation(ordered, rows)
-  ordered.sorted_by(row => not row.is_edited())
+  ordered.sorted_by(row => turn_of(row, groups))
 }

@@ -4,6 +4,7 @@ import ./pairing { Place, PlaceId }
 import ./quantity { Quantity }
 import ./replacements { Replacements }
 import ./revision { Revision }
+import ./routes { Routes }
 import ./substitutions { Difference, Substitutions }
 import ./usages
 
@@ -39,6 +40,8 @@ pub fn compare(
 
   places = pairing.pair_assemblies(before, after, replacements)
   rows = usages.rows_by_item(before, after, places)
+  var known = Routes.new()
+  for (_, its_rows) in rows { known.learn(account.edits_of(its_rows)) }
 
   // Moves are settled before substitutions. So that a move doesn't take a line that a substitution
   // would explain, when another line would do, first see which lines those are.
@@ -48,7 +51,7 @@ pub fn compare(
       .map(row => difference_of(places, item, row.place, row.difference()))
   )
   likely = substitutions.find_in_place(unsettled, replacements)
-  accounts = rows.map(((item, its_rows)) => account.settle(item, its_rows, row => {
+  accounts = rows.map(((item, its_rows)) => account.settle(item, its_rows, known, row => {
     if row.difference().is_zero() { return false }
     not likely.counterparts_of(difference_of(places, item, row.place, row.difference())).is_empty()
   }))
