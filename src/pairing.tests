@@ -74,3 +74,10 @@ test "an assembly that absorbs another keeps its own number" {
 test "one shared screw doesn't tie a reused number to its old assembly" {
   expect paired("T: A; A: P Q R SCREW", "T: A B; A: X Y Z SCREW; B: P Q R S SCREW") == ">A A>B"
 }
+
+test "cables that each grow to the next one's old length keep their numbers" {
+  expect paired(
+    "T: A B C D; A: PLUG WIRE*1; B: PLUG WIRE*2; C: PLUG WIRE*3; D: PLUG WIRE*4",
+    "T: A B C D; A: PLUG WIRE*2; B: PLUG WIRE*3; C: PLUG WIRE*4; D: PLUG WIRE*5",
+  ) == ""
+}
