@@ -50,3 +50,27 @@ test "splits and merges that are made together are reported as each is alone" (s
   expect expected.count(entry => entry.starts_with("split") or entry.starts_with("merged")) == 4
   expect structure(together) == expected.sorted()
 }
+
+fn cables(numbers: [Text], lengths: [Int]) -> List<Line> {
+  var lines = List<Line>()
+  for at, number in numbers {
+    lines.extend([line("TOP", number), line(number, "PLUG"), line(number, "WIRE", lengths[at])])
+  }
+
+  lines
+}
+
+test "where only quantities change, nothing is renumbered except to its exact copy" (seed: u32) {
+  var rng = random.new(seed)
+  numbers = shuffled_numbers(edit rng, "A", 8)
+  var old_lengths = List.filled_by(10, n => n + 1), new_lengths = copy old_lengths
+  rng.shuffle(edit old_lengths)
+  rng.shuffle(edit new_lengths)
+  (before, after) = (cables(numbers, old_lengths), cables(numbers, new_lengths))
+  for entry in structure(Revisions { before, after, replaced: [] }) {
+    ["renumbered", old_number, "is", "now", new_number] = entry.words().list() else continue
+    old_at = numbers.find(old_number) else panic("it's a cable")
+    new_at = numbers.find(new_number) else panic("it's a cable")
+    expect old_lengths[old_at] == new_lengths[new_at]
+  }
+}
