@@ -34,7 +34,7 @@ Reading:
 Pairing assemblies, in which a part and its replacement count as the same:
 - The two finished products are always paired.
 - An assembly keeps its number if more than half of the smaller version is in the larger, unless
-  each version has an exact copy under another number.
+  each version has an exact copy under another number, which doesn't keep its own.
 - The rest are paired by identical contents, and then by likeness, best first. That takes more than
   half of their contents in common, or the same number and anything in common.
 - Any that are left are paired by their number, and then by the replacements table.

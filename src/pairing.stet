@@ -197,17 +197,44 @@ fn Pairs.add_unchanged(edit self) {
 }
 
 // An edited assembly keeps its number if its contents bear that out. They don't if each side has
-// an exact copy under another number, as when two numbers are swapped.
+// an exact copy that's free under another number, as when two numbers are swapped.
 fn Pairs.add_edited(edit self, replacements: Replacements) {
-  old_shapes = Set.of(@before.free().map(number => @before.shapes[number]))
-  new_shapes = Set.of(@after.free().map(number => @after.shapes[number]))
-  kept = @before.free().filter(number => {
-    if not @after.is_free(number) { return false }
-    is_swapped = new_shapes.has(@before.shapes[number]) and old_shapes.has(@after.shapes[number])
-    not is_swapped and @has_kept_contents(number, replacements)
-  })
+  var old_copies = @before.free_by_shape(), new_copies = @after.free_by_shape()
+  var undecided = @before.free()
+  while not undecided.is_empty() {
+    kept = undecided.filter(number => {
+      if not (@before.is_free(number) and @after.is_free(number)) { return false }
+      is_swapped = new_copies.has(@before.shapes[number]) and old_copies.has(@after.shapes[number])
+      not is_swapped and @has_kept_contents(number, replacements)
+    })
 
-  for number in kept { @add_if_free(number, number) }
+    // One that keeps its number may have been the last copy of others, so look at those again.
+    var bereft = Set<Text>()
+    for number in kept {
+      @add_if_free(number, number)
+      bereft.extend(withdraw(edit old_copies, @before.shapes[number], number, new_copies))
+      bereft.extend(withdraw(edit new_copies, @after.shapes[number], number, old_copies))
+    }
+
+    undecided = bereft.keys().sorted()
+  }
+}
+
+// The free assemblies of each shape that has any.
+type Copies = Map<Shape, Set<Text>>
+
+fn Side.free_by_shape(self) -> Copies {
+  var copies = Copies()
+  for number in @free() { copies.get_or_insert(@shapes[number], Set()).add(number) }
+  copies
+}
+
+// Removes a number, and returns those of the other revision that this leaves without a copy.
+fn withdraw(edit copies: Copies, shape: Shape, number: Text, others: Copies) -> List<Text> {
+  copies[shape].swap_remove(number)
+  if not copies[shape].is_empty() { return [] }
+  _ = copies.swap_remove(shape)
+  if others.get(shape) is some(numbers) { numbers.keys() } else { [] }
 }
 
 fn Pairs.has_kept_contents(self, number: Text, replacements: Replacements) -> Bool {
