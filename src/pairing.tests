@@ -81,3 +81,13 @@ test "cables that each grow to the next one's old length keep their numbers" {
     "T: A B C D; A: PLUG WIRE*2; B: PLUG WIRE*3; C: PLUG WIRE*4; D: PLUG WIRE*5",
   ) == ""
 }
+
+test "the table doesn't make two assemblies that were only renumbered look the same" {
+  expect paired("T: A B; A: P; B: Q", "T: X Y; Y: P; X: Q", "P>Q") == "B>X A>Y"
+}
+
+test "the table decides between assemblies that their contents don't tell apart" {
+  before = "T: A B; A: P Q R; B: P Q R"
+  after = each("T: X Y; X: P Q R; Y: P Q R", "T: X Y; X: P Q R S; Y: P Q R S")
+  expect paired(before, after, "A>Y B>X") == "B>X A>Y"
+}
