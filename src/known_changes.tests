@@ -74,3 +74,23 @@ test "where only quantities change, nothing is renumbered except to its exact co
     expect old_lengths[old_at] == new_lengths[new_at]
   }
 }
+
+test "lookalikes are followed to their new numbers, by a part or by the table" (seed: u32) {
+  var rng = random.new(seed), lists = Revisions { before: [], after: [], replaced: [] }
+  var expected = List<Text>()
+  old_numbers = shuffled_numbers(edit rng, "A", 6)
+  is_edited = rng.below(2) == 0
+  for at, new_number in shuffled_numbers(edit rng, "B", 6) {
+    old_number = old_numbers[at]
+
+    // It has a part of its own, which the table links to the others', or else a row of its own.
+    has_own_part = not is_edited and rng.below(2) == 0
+    part = if has_own_part { "CLIP-{at}" } else { "CLIP" }
+    lists.replaced.push(if has_own_part { (part, "CLIP") } else { (old_number, new_number) })
+    lists.before.extend([line("TOP", old_number), line(old_number, part)])
+    lists.after.extend([line("TOP", new_number), line(new_number, part, 1 + Int(is_edited))])
+    expected.push("renumbered  {old_number} is now {new_number}")
+  }
+
+  expect structure(lists) == expected.sorted()
+}
