@@ -37,6 +37,9 @@ Pairing assemblies, in which a part and its replacement count as the same:
   each version has an exact copy under another number, which doesn't keep its own.
 - The rest are paired by identical contents, and then by likeness, best first. That takes more than
   half of their contents in common, or the same number and anything in common.
+- Among identical contents, the very same parts count for more than replacements. Where contents
+  give a tie, the table decides, then which paired assembly an unedited one is in, and then the
+  order of the numbers.
 - Any that are left are paired by their number, and then by the replacements table.
 
 Describing changes:

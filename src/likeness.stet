@@ -6,6 +6,7 @@ pub type Member = part(Text) | assembly(Text)
 
 pub data Profile {
   number: Text,
+  successors: List<Text>,          // The numbers that the table says replace it.
   members: Set<Member>,            // What it holds, directly or further down.
   lines: Set<(Member, Quantity)>,  // What it holds directly.
 }
@@ -74,7 +75,8 @@ fn Pool.best_for(self, before: Size, profile: Profile) -> Candidate? {
     // The lines tell an assembly from its main subassembly, and from a variant of another size.
     same_lines = profile.lines.count(line => other.lines.has(line))
     by_lines = share(same_lines, profile.lines.size, other.lines.size)
-    score = by_members + by_lines + if has_same_number { all_alike } else { 0 }
+    likeness = by_members + by_lines + if has_same_number { all_alike } else { 0 }
+    score = 2 * likeness + Int(profile.successors.has(other.number))  // The table breaks a tie.
     if best is some(earlier) and earlier.score >= score { continue }
     best = Candidate { score, before, after }
   }

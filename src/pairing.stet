@@ -41,7 +41,7 @@ pub fn pair_assemblies(
   pairs.add_if_free(before.product, after.product)
   pairs.add_unchanged()
   pairs.add_edited(replacements)
-  pairs.add_renumbered_copies()
+  pairs.add_renumbered_copies(replacements)
   pairs.add_alike(replacements)
   pairs.add_by_number_alone(replacements)
 
@@ -58,7 +58,12 @@ type Shape = Size
 type Outline = List<(Text, Int, Text)>
 
 // One revision's assemblies, and the partners that they have so far.
-type Side { revision: read Revision, shapes: Map<Text, Shape>, partners: Map<Text, Text> = Map() }
+type Side {
+  revision: read Revision,
+  shapes: Map<Text, Shape>,
+  exact_shapes: Map<Text, Shape>,  // In these, a part isn't the same as its replacement.
+  partners: Map<Text, Text> = Map(),
+}
   claim every number: Text { @shapes.has(number) == @revision.assemblies.has(number) }
 
 fn Side.of(
@@ -67,6 +72,20 @@ fn Side.of(
   edit known: Map<Outline, Shape>,
 ) -> Side {
   claim identical(result.revision, revision) and result.partners.is_empty()
+
+  Side {
+    revision,
+    shapes: shapes_of(revision, replacements, edit known),
+    exact_shapes: shapes_of(revision, Replacements.of([]), edit known),
+  }
+}
+
+fn shapes_of(
+  revision: Revision,
+  replacements: Replacements,
+  edit known: Map<Outline, Shape>,
+) -> Map<Text, Shape> {
+  claim every number: Text { result.has(number) == revision.assemblies.has(number) }
 
   var shapes = Map<Text, Shape>()
   for at, assembly in revision.bottom_up {
@@ -80,7 +99,11 @@ fn Side.of(
     shapes[assembly] = known.get_or_insert(outline.sorted(), known.size)
   }
 
-  Side { revision, shapes }
+  shapes
+}
+
+fn Side.shape(self, number: Str, is_exact: Bool) -> Shape {
+  if is_exact { @exact_shapes[number] } else { @shapes[number] }
 }
 
 fn Side.is_free(self, number: Str) -> Bool { @shapes.has(number) and not @partners.has(number) }
@@ -121,7 +144,7 @@ fn Side.profile(self, assembly: Text, replacements: Replacements, is_old: Bool) 
     }
   }
 
-  Profile { number: assembly, members, lines }
+  Profile { number: assembly, successors: replacements.successors(assembly), members, lines }
 }
 
 type Pairs { before: Side, after: Side }
@@ -254,24 +277,44 @@ fn mostly_overlap<T: Key + Copy>(a: Set<T>, b: Set<T>) -> Bool {
 
 // Several assemblies may have one shape, so look inside the pairs that are known before looking
 // across the product. Each new pair is looked inside in its turn.
-fn Pairs.add_renumbered_copies(edit self) {
+fn Pairs.add_renumbered_copies(edit self, replacements: Replacements) {
   var done = 0
   while done < @before.partners.size {
     @add_same_shapes(
       @before.free_inside(@before.partners.key_at(done)),
       @after.free_inside(@before.partners.value_at(done)),
+      replacements,
     )
     done += 1
   }
 
-  @add_same_shapes(@before.free(), @after.free())
+  @add_same_shapes(@before.free(), @after.free(), replacements)
 }
 
-fn Pairs.add_same_shapes(edit self, old_numbers: [Text], new_numbers: [Text]) {
-  var waiting = new_numbers.reversed().group_by(number => @after.shapes[number])
-  for number in old_numbers {
-    edit candidates = waiting.get(@before.shapes[number]) else continue
-    if candidates.pop() is some(partner) { @add_if_free(number, partner) }
+// Exact copies go first. Among equals the table decides, and failing that, the order given.
+fn Pairs.add_same_shapes(
+  edit self,
+  old_numbers: [Text],
+  new_numbers: [Text],
+  replacements: Replacements,
+) {
+  for is_exact in [true, false] {
+    for number in old_numbers {
+      for successor in replacements.successors(number) {
+        if @after.is_free(successor)
+            and @after.shape(successor, is_exact) == @before.shape(number, is_exact) {
+          @add_if_free(number, successor)
+        }
+      }
+    }
+
+    free = new_numbers.filter(number => @after.is_free(number))
+    var waiting = free.reversed().group_by(number => @after.shape(number, is_exact))
+    for number in old_numbers {
+      if not @before.is_free(number) { continue }
+      edit candidates = waiting.get(@before.shape(number, is_exact)) else continue
+      if candidates.pop() is some(partner) { @add_if_free(number, partner) }
+    }
   }
 }
 
