@@ -38,3 +38,23 @@ deep P > old.csv
 deep Q > new.csv
 "$PROGRAM" old.csv new.csv > out
 test "$(grep '^  [^ ]*: ' out | tr -d '\n')" = '  P: -3 (3 -> 0)  Q: +3 (0 -> 3)'
+
+# 5,000 variants of one assembly in 100,000 lines, which share 12 parts and differ in their options.
+# The new revision renumbers each, and gives it a label.
+variants() {
+  awk -v prefix="$1" -v is_new="$2" 'BEGIN {
+    print "assembly,part,quantity"
+    for (n = 0; n < 5000; n++) {
+      print "TOP," prefix n ",1"
+      for (k = 0; k < 12; k++) print prefix n ",P" k "," (1 + int(n / 3 ^ (k % 8)) % 3)
+      for (k = 0; k < 13; k++) if (int(n / 2 ^ k) % 2) print prefix n ",OPTION" k ",1"
+      if (is_new) print prefix n ",LABEL,1"
+    }
+  }'
+}
+
+variants A 0 > old.csv
+variants B 1 > new.csv
+(ulimit -t 15; "$PROGRAM" old.csv new.csv > out)
+test "$(grep -c '^  renumbered  A\([0-9]*\) is now B\1$' out)" = 5000
+test "$(grep '^  [^ ]*: ' out)" = '  LABEL: +5000 (0 -> 5000)'
