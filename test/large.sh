@@ -1,6 +1,9 @@
 #!/bin/sh
-# Runs the built program, $PROGRAM, on a wide list and on a deep one.
+# Runs the built program, $PROGRAM, on large lists of several shapes.
 set -eu
+
+# Each list takes a few seconds at most. The limit is on CPU time, so a busy machine doesn't matter.
+compare() { (ulimit -t 15; "$PROGRAM" old.csv new.csv > out); }
 
 # 10,000 assemblies in 210,000 lines. The new revision renumbers every assembly, and in each, moves
 # one part up a level and takes one more screw.
@@ -19,7 +22,7 @@ wide() {
 
 wide A 0 > old.csv
 wide B 1 > new.csv
-"$PROGRAM" old.csv new.csv > out
+compare
 test "$(grep -c '^  renumbered  A\([0-9]*\) is now B\1$' out)" = 9999
 test "$(grep -c '^  moved  *1 MOVER' out)" = 9999
 test "$(grep '^  [^ ]*: ' out)" = '  SCREW: +10000 (40000 -> 50000)'
@@ -36,7 +39,7 @@ deep() {
 
 deep P > old.csv
 deep Q > new.csv
-"$PROGRAM" old.csv new.csv > out
+compare
 test "$(grep '^  [^ ]*: ' out | tr -d '\n')" = '  P: -3 (3 -> 0)  Q: +3 (0 -> 3)'
 
 # 5,000 variants of one assembly in 100,000 lines, which share 12 parts and differ in their options.
@@ -55,6 +58,25 @@ variants() {
 
 variants A 0 > old.csv
 variants B 1 > new.csv
-(ulimit -t 15; "$PROGRAM" old.csv new.csv > out)
+compare
 test "$(grep -c '^  renumbered  A\([0-9]*\) is now B\1$' out)" = 5000
 test "$(grep '^  [^ ]*: ' out)" = '  LABEL: +5000 (0 -> 5000)'
+
+# 2,000 assemblies that are all equally alike. Each new one has a few more parts, so the old ones
+# all want the same partner, and have to look again and again.
+rivals() {
+  awk -v prefix="$1" -v is_new="$2" 'BEGIN {
+    print "assembly,part,quantity"
+    for (n = 0; n < 2000; n++) {
+      print "TOP," prefix n ",1"
+      for (k = 0; k < 24; k++) print prefix n ",P" k ",1"
+      for (k = 0; is_new && k <= n % 12; k++) print prefix n ",EXTRA" k ",1"
+    }
+  }'
+}
+
+rivals A 0 > old.csv
+rivals B 1 > new.csv
+compare
+test "$(grep -c '^  renumbered  ' out)" = 2000
+test "$(grep -c '^  [^ ]*: ' out)" = 12
