@@ -47,36 +47,63 @@ fn share(in_both: Int, first_size: Int, second_size: Int) -> Int {
   2 * in_both * all_alike / (first_size + second_size)
 }
 
-// The new revision's profiles, indexed by their members.
-type Pool { profiles: [Profile], holders: Map<Member, List<Size>>, is_taken: List<Bool> }
+// For each thing, the positions of the profiles that have it.
+type Index<T> = Map<T, List<Size>>
 
-fn Pool.of(profiles: [Profile]) -> Pool {
-  var holders = Map<Member, List<Size>>()
-  for at, profile in profiles {
-    for member in profile.members { holders.get_or_insert(member, []).push(at) }
+fn enter<T: Key + Copy>(edit index: Index<T>, things: Set<T>, at: Size) {
+  from things
+
+  for thing in things { index.get_or_insert(thing, []).push(at) }
+}
+
+// How many of the things each of `size` profiles has.
+fn count_shared<T: Key + Copy>(index: Index<T>, things: Set<T>, size: Size) -> List<Int> {
+  var counts = List.filled(size, 0)
+  for thing in things {
+    holders = index.get(thing) else continue
+    for at in holders { counts[at] += 1 }
   }
 
-  Pool { profiles, holders, is_taken: List.filled(profiles.size, false) }
+  counts
+}
+
+// The new revision's profiles. Each old one may be compared with all of them several times, so
+// they're indexed, and a comparison looks nothing up.
+type Pool {
+  profiles: [Profile],
+  by_number: Map<Text, Size> = Map(),
+  by_member: Index<Member> = Map(),
+  by_line: Index<(Member, Quantity)> = Map(),
+  is_taken: List<Bool>,
+}
+
+fn Pool.of(profiles: [Profile]) -> Pool {
+  var pool = Pool { profiles, is_taken: List.filled(profiles.size, false) }
+  for at, profile in profiles {
+    pool.by_number[profile.number] = at
+    enter(edit pool.by_member, profile.members, at)
+    enter(edit pool.by_line, profile.lines, at)
+  }
+
+  pool
 }
 
 fn Pool.best_for(self, before: Size, profile: Profile) -> Candidate? {
-  var in_both = List.filled(@profiles.size, 0), best: Candidate? = none
-  for member in profile.members {
-    holders = @holders.get(member) else continue
-    for after in holders { in_both[after] += 1 }
-  }
-
+  in_both = count_shared(@by_member, profile.members, @profiles.size)
+  same_lines = count_shared(@by_line, profile.lines, @profiles.size)
+  namesake = @by_number.get(profile.number)
+  successors = profile.successors.filter_map(number => @by_number.get(number))
+  var best: Candidate? = none
   for after, other in @profiles {
     if in_both[after] == 0 or @is_taken[after] { continue }
     by_members = share(in_both[after], profile.members.size, other.members.size)
-    has_same_number = profile.number == other.number
+    has_same_number = namesake == after
     if by_members <= all_alike / 2 and not has_same_number { continue }
 
     // The lines tell an assembly from its main subassembly, and from a variant of another size.
-    same_lines = profile.lines.count(line => other.lines.has(line))
-    by_lines = share(same_lines, profile.lines.size, other.lines.size)
+    by_lines = share(same_lines[after], profile.lines.size, other.lines.size)
     likeness = by_members + by_lines + if has_same_number { all_alike } else { 0 }
-    score = 2 * likeness + Int(profile.successors.has(other.number))  // The table breaks a tie.
+    score = 2 * likeness + Int(successors.has(after))  // The table breaks a tie.
     if best is some(earlier) and earlier.score >= score { continue }
     best = Candidate { score, before, after }
   }
