@@ -50,9 +50,7 @@ fn share(in_both: Int, first_size: Int, second_size: Int) -> Int {
 // For each thing, the positions of the profiles that have it.
 type Index<T> = Map<T, List<Size>>
 
-fn enter<T: Key + Copy>(edit index: Index<T>, things: Set<T>, at: Size) {
-  from things
-
+fn enter<T: Key + Copy + Owned>(edit index: Index<T>, things: Set<T>, at: Size) {
   for thing in things { index.get_or_insert(thing, []).push(at) }
 }
 

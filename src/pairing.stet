@@ -232,14 +232,14 @@ fn Pairs.add_edited(edit self, replacements: Replacements) {
     })
 
     // One that keeps its number may have been the last copy of others, so look at those again.
-    var bereft = Set<Text>()
+    var affected = Set<Text>()
     for number in kept {
       @add_if_free(number, number)
-      bereft.extend(withdraw(edit old_copies, @before.shapes[number], number, new_copies))
-      bereft.extend(withdraw(edit new_copies, @after.shapes[number], number, old_copies))
+      affected.extend(withdraw(edit old_copies, @before.shapes[number], number, new_copies))
+      affected.extend(withdraw(edit new_copies, @after.shapes[number], number, old_copies))
     }
 
-    undecided = bereft.keys().sorted()
+    undecided = affected.keys().sorted()
   }
 }
 

@@ -11,13 +11,13 @@ pub data Line { assembly: Text, part: Text, quantity: Quantity } where not quant
 
 pub type Revision {
   pub readonly product: Text,
-  pub readonly assemblies: Map<Text, Contents>,
+  pub readonly assemblies: Map<Text, Contents>,  // Without the lines whose quantity is 0.
   pub readonly bottom_up: List<Text>,  // The assemblies, each after all those that it contains.
   totals: Map<Text, Quantity>,
 }
   claim is_bottom_up(@assemblies, @bottom_up)
   claim @assemblies.has(@product)
-  // Nothing but the product is left off the purchases unless something really goes into it.
+  // Apart from the product, a thing is only built, and so not bought, if something goes into it.
   claim every number, contents in @assemblies { number == @product or has_something(contents) }
   // A total is what each assembly holds, times that assembly's own total. The product's is 1.
   // Since there's no loop, only one set of totals fits.
