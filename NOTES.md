@@ -7,6 +7,21 @@
 - **What is bought?** Anything that has no contents of its own in that revision, or only lines
   with a quantity of 0. So a subassembly that's emptied but still used is shown as `now bought`.
   Assemblies are built, so they have no net change and are never listed as no longer needed.
+- **Are repeated rows more of the part, or the same rows again?** In a list by assembly they're
+  added. An export that repeats a shared subassembly's rows for each use then overstates its parts,
+  with no warning. Refusing repeats would stop that, and also lists with a row for each position.
+- **Should a unit column be read?** It isn't, so 2 m becoming 2000 mm shows as +1998, and 2 m
+  becoming 2 ft as no change. We could refuse a part whose units differ.
+- **Are numbers that look the same one part?** We assume not. `BOLT` and `bolt`, or `BOLT` with an
+  invisible character after it, give a loss and a gain, and `BOLT` is listed as no longer needed.
+- **Does a move or a substitution come first?** A move. If P becomes Q in one assembly while Q
+  becomes R in another, Q is shown as moved and P as replaced by R. The other way would be truer to
+  the edits, but would list a gain and a loss of Q that cancel.
+- **Can a change in the count of assemblies be a move or a substitution?** We assume so. With one
+  less A and one more B, a part in both is `moved`, and one that the table links is `replaced`,
+  though neither assembly was edited.
+- **Should the table outrank contents in pairing?** It only breaks ties. So two small assemblies
+  that are mostly the same fasteners are taken for one that was renumbered, whatever it says.
 
 ## Rules that must always hold
 1. A part's total per finished unit is exact: quantities are multiplied down every level and added
@@ -20,6 +35,7 @@
 
 ## Other rules that a user would notice
 Reading:
+- A column that's read can't be given twice. Other headings may repeat.
 - Part numbers are trimmed, and then compared exactly, including their case.
 - Rows that repeat a part in one assembly are added together.
 - A quantity of 0 means that the part isn't used there. A negative or empty one is refused.
@@ -46,7 +62,7 @@ Describing changes:
 - Wherever one assembly needs less of a part and another needs more, the overlap is a move, even if
   that comes from a change in how many of those assemblies there are.
 - A part that could have moved more than one way follows the parts that had only one way to go, if
-  its amounts then balance exactly. Otherwise a loss goes to a gain of the same size, if there is one.
+  its amounts then balance exactly. Otherwise a loss goes to a gain of the same size, if any.
 - Moves are found before substitutions. So a part that's replaced in one assembly and newly used in
   another is shown as moved, and its replacement as a plain increase.
 - A substitution is a loss together with a gain in a number that replaces it, in the same assembly
@@ -56,4 +72,5 @@ Describing changes:
 - An assembly is `split` if it has two or more pieces. A piece is a new assembly with more than half
   of its lines from it, or the assembly itself if it doesn't use those. `merged` is the reverse.
 - A part that's `now built` has a net change down to 0, but isn't listed as no longer needed.
-- A subassembly whose count only follows that of an assembly above it gets no line of its own.
+- A subassembly whose count only follows that of an assembly above it gets no line of its own,
+  unless the assembly that it's in was added or removed.

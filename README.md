@@ -53,6 +53,9 @@ ignored. A parts list has either of two layouts:
 | `level,part,quantity` | goes into the nearest row above it that's one level up. The first row is the finished product. A subassembly that's used again may list its contents again, or leave them out. |
 | `assembly,part,quantity` | puts a part or a subassembly into an assembly, in any order. The finished product is the one assembly that nothing contains. |
 
+A file with both `level` and `assembly` is read by level, and refused if the two disagree. In a list
+by assembly, give a shared subassembly's rows just once, since repeated rows are added together.
+
 A quantity is for one of the assembly that it goes into, and may be a decimal such as 0.25. Count
 each part in the same unit throughout both files, since units aren't read.
 
@@ -72,6 +75,8 @@ libraries.
   (src/quantity.stet).
 - A total is what every assembly holds times that assembly's own total, with one of the finished
   product, and repeated lines are added together (src/revision.stet).
+- Apart from the finished product, a thing counts as bought exactly when nothing goes into it. Lines
+  with a quantity of 0 don't count (src/revision.stet).
 - Lines that form a loop are never accepted, or refused for any other reason. Lines with no loop and
   one finished product are never refused (src/revision.stet).
 - A part has a net change exactly when the two revisions buy different amounts of it. It has just
@@ -90,15 +95,19 @@ finds it, and if it weren't real the program would stop with a panic.
 
 **Only tested:**
 - Turning a CSV file into lines. Random lists give the same report in both layouts and in any order,
-  and a loop in either layout is shown correctly. Mistakes in a file are tested by examples.
+  whatever other columns they have, and a loop in either layout is shown correctly. Mistakes in a
+  file are tested by examples.
 - That a row's figures belong to the assembly that it names, the counts of subassemblies in the
   report, splits, merges, substitutions, and all of the printing. Every line of the report is
   compared with a slow model, on random lists with quantities down to a thousandth
   (src/structure_model.tests).
 - That renumbering assemblies never shows as a purchase, and is reported as nothing but a
-  renumbering if their contents tell them apart.
+  renumbering if their contents tell them apart. Where old numbers are reused, a part and its
+  replacement don't tell them apart.
 - Which assemblies are paired once they've been edited, and which two a move joins. These are best
-  guesses, tested by examples.
+  guesses, tested by examples and by making known changes (src/known_changes.tests). A wrong guess
+  can show a renumbering, a move or a split that didn't happen, but can't alter a net change.
 
-Two lists of 100,000 lines take a second or two. Pairing is slower when many thousands of assemblies
-are both renumbered and edited: a million such lines take about half a minute.
+Two lists of 100,000 lines usually take a second or two. Pairing is slower when many thousands of
+assemblies are both renumbered and edited, and slowest if they also share subassemblies at every
+level: 10,000 of those, in 100,000 lines, take about a minute.
