@@ -1,6 +1,9 @@
 // A list by assembly that gives a subassembly's rows again, as some exports do for each use.
+import random
 import server/scenarios { CommandResult }
 import ./main { refused, run_on }
+import ./model { report_of }
+import ./random_lists { Line, Revisions, by_assembly, product_of, random_revisions }
 
 // Rows are given with spaces between them.
 fn file_of(rows: Str) -> Text { "assembly,part,quantity\n{rows.replace(" ", "\n")}\n" }
@@ -66,4 +69,54 @@ test "repeated rows don't hide a loop, in their own list or in the other" with s
   looped = file_of("T,A,1 A,B,1 A,B,1 B,A,1 B,A,1")
   expect run_on(looped, bike(32)) == refused("old.csv: assembly A contains itself: A -> B -> A")
   expect run_on(bike(32), looped) == refused("new.csv: assembly A contains itself: A -> B -> A")
+}
+
+// What an export writes if it follows each use of a subassembly with that one's rows.
+fn for_each_use(lines: [Line], assembly: Str) -> List<Line> {
+  lines
+    .filter(line => line.assembly == assembly)
+    .flat_map(line => [copy line] + for_each_use(lines, line.part))
+}
+
+test "rows that are given for each use never make a wrong report" (seed: u32) with scenarios {
+  var rng = random.new(seed)
+  lists = Revisions { ..random_revisions(edit rng), replaced: [] }
+  exported = by_assembly(for_each_use(lists.after, product_of(lists.after)))
+  outcome = run_on(by_assembly(lists.before), exported)
+  expect outcome.stdout == if outcome.exit_code == 0 { report_of(lists) } else { "" }
+}
+
+// Gives most of some assemblies' rows again, once or twice, and shuffles the list.
+fn with_repeats(edit rng: random.Rng, lines: [Line]) -> List<Line> {
+  var all = copy lines
+  for _ in 0..rng.below(4) {
+    assembly = lines[rng.below(lines.size)].assembly
+    all.extend(lines.filter(line => line.assembly == assembly and rng.below(5) > 0))
+  }
+
+  rng.shuffle(edit all)
+  all
+}
+
+fn is_all_repeats(lines: [Line], assembly: Str) -> Bool {
+  rows = lines.filter(line => line.assembly == assembly and line.thousandths > 0)
+  lines.any(line => line.part == assembly)
+    and not rows.is_empty()
+    and rows.all(row => rows.count(other => other == row) > 1)
+}
+
+test "a list is refused for just the subassemblies that are all repeats" (seed: u32)
+    with scenarios {
+  var rng = random.new(seed)
+  lines = with_repeats(edit rng, random_revisions(edit rng).after)
+  before: List<Line> = [Line { assembly: "TOP", part: "P", thousandths: 1000 }]
+  numbers =
+    Set.of(lines.map(line => line.assembly)).keys().filter(number => is_all_repeats(lines, number))
+  outcome = run_on(by_assembly(before), by_assembly(lines))
+  if numbers.is_empty() {
+    expect outcome
+      == CommandResult { stdout: report_of(Revisions { before, after: lines, replaced: [] }) }
+  } else {
+    expect outcome == refused_for("new.csv", numbers.sorted().join(", "))
+  }
 }
