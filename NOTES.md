@@ -7,9 +7,6 @@
 - **What is bought?** Anything that has no contents of its own in that revision, or only lines
   with a quantity of 0. So a subassembly that's emptied but still used is shown as `now bought`.
   Assemblies are built, so they have no net change and are never listed as no longer needed.
-- **Are repeated rows more of the part, or the same rows again?** In a list by assembly they're
-  added. An export that repeats a shared subassembly's rows for each use then overstates its parts,
-  with no warning. Refusing repeats would stop that, and also lists with a row for each position.
 - **Should a unit column be read?** It isn't, so 2 m becoming 2000 mm shows as +1998, and 2 m
   becoming 2 ft as no change. We could refuse a part whose units differ.
 - **Are numbers that look the same one part?** We assume not. `BOLT` and `bolt`, or `BOLT` with an
@@ -28,7 +25,8 @@
    over every place, and nothing is rounded.
 2. For every part, the listed changes add up exactly to the new total minus the old.
 3. Moving a part between assemblies never shows as a purchase change unless its total changes.
-4. An assembly that contains itself is refused, with the loop shown.
+4. An assembly that contains itself is refused, with the loop shown, whatever repeated rows the
+   lists have.
 5. A part is listed as no longer needed exactly when we bought it before and the new revision uses
    it nowhere.
 6. Renumbering assemblies, or giving a replacements table, never changes what must be bought.
@@ -37,7 +35,8 @@
 Reading:
 - A column that's read can't be given twice. Other headings may repeat.
 - Part numbers are trimmed, and then compared exactly, including their case.
-- Rows that repeat a part in one assembly are added together.
+- Repeated rows are only refused once all three files have been read, so any other mistake in them
+  comes first. The old list is tested before the new, and the message is about one file.
 - A quantity of 0 means that the part isn't used there. A negative or empty one is refused.
 - A line with a quantity of 0 can still close a loop, keeps what it names from being a second top
   assembly, and counts when two listings of an assembly are compared. It has no other effect.

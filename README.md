@@ -53,8 +53,19 @@ ignored. A parts list has either of two layouts:
 | `level,part,quantity` | goes into the nearest row above it that's one level up. The first row is the finished product. A subassembly that's used again may list its contents again, or leave them out. |
 | `assembly,part,quantity` | puts a part or a subassembly into an assembly, in any order. The finished product is the one assembly that nothing contains. |
 
-A file with both `level` and `assembly` is read by level, and refused if the two disagree. In a list
-by assembly, give a shared subassembly's rows just once, since repeated rows are added together.
+A file with both `level` and `assembly` is read by level, and refused if the two disagree.
+
+**Repeated rows** are added together, so in a list by assembly, give a shared subassembly's rows
+just once. Such a list is refused if it has a subassembly in which every row is given more than
+once, with the same part and an equal quantity, in any order:
+
+    bomdiff: old.csv: every row of WHEEL is given more than once: give a subassembly's rows once, or add the quantities into one row
+
+Rows with a quantity of 0 are left out of that test, and a subassembly with no others passes it. It
+doesn't apply to the finished product, or to a list by level. The file can't say which rows are
+copies, so the rule has two limits. A subassembly that really takes two of everything, in a row for
+each, is refused. And if the copies differ, so that some row is given only once, they're all added
+with no warning.
 
 A quantity is for one of the assembly that it goes into, and may be a decimal such as 0.25. Count
 each part in the same unit throughout both files, since units aren't read.
@@ -78,7 +89,9 @@ libraries.
 - Apart from the finished product, a thing counts as bought exactly when nothing goes into it. Lines
   with a quantity of 0 don't count (src/revision.stet).
 - Lines that form a loop are never accepted, or refused for any other reason. Lines with no loop and
-  one finished product are never refused (src/revision.stet).
+  one finished product always make a revision (src/revision.stet).
+- The test for repeated rows finds exactly the subassemblies that its rule describes
+  (src/repeats.stet), and no list in which it found one is compared (src/parts_list.stet).
 - A part has a net change exactly when the two revisions buy different amounts of it. It has just
   one, and its old and new totals are those amounts. So a move alone is never a purchase, and
   neither the pairing of assemblies nor the replacements can alter a net change
@@ -97,6 +110,8 @@ finds it, and if it weren't real the program would stop with a panic.
 - Turning a CSV file into lines. Random lists give the same report in both layouts and in any order,
   whatever other columns they have, and a loop in either layout is shown correctly. Mistakes in a
   file are tested by examples.
+- That the test for repeated rows is given every row of a list by assembly. Random lists, written
+  with their rows repeated for each use, are refused or give the true report (src/repeats.tests).
 - That a row's figures belong to the assembly that it names, the counts of subassemblies in the
   report, splits, merges, substitutions, and all of the printing. Every line of the report is
   compared with a slow model, on random lists with quantities down to a thousandth

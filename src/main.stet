@@ -25,12 +25,16 @@ fn load<T: Owned, E: Shown>(file: cli.File, parse: fn(Str) -> T fails E) -> T {
 }
 
 fn run(options: Options) {
-  before = load(options.before, text => parts_list.parse(text))
-  after = load(options.after, text => parts_list.parse(text))
+  old_list = load(options.before, text => parts_list.parse(options.before.text(), text))
+  new_list = load(options.after, text => parts_list.parse(options.after.text(), text))
   replaced = if options.replaced is some(file) {
     load(file, text => replacements.parse(text))
   } else {
     Replacements.of([])
+  }
+
+  (before, after) = parts_list.checked(old_list, new_list) catch e {
+    fail Failure { exit_code: 1, message: "{e}" }
   }
 
   output = report.render(comparison.compare(before, after, replaced))

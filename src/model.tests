@@ -1,7 +1,7 @@
 // Checks the printed report's totals against a slow model.
 import random
 import ./comparison
-import ./parts_list
+import ./parts_list { revision_in }
 import ./random_lists {
   Line, Revisions, amount_of, assemblies_of, bought, by_assembly, indented, product_of,
   random_numbering, random_revisions, renumbered, used,
@@ -10,8 +10,8 @@ import ./replacements { Replacements }
 import ./report
 
 fn report_from(old_file: Str, new_file: Str, replaced: [(Text, Text)]) -> Text {
-  old_revision = parts_list.parse(old_file)
-  new_revision = parts_list.parse(new_file)
+  old_revision = revision_in(old_file)
+  new_revision = revision_in(new_file)
   report.render(comparison.compare(old_revision, new_revision, Replacements.of(replaced)))
 }
 
@@ -170,7 +170,7 @@ test "other columns make no difference, whatever they're called" (seed: u32) {
   new_file = with_other_columns(edit rng, indented(edit rng, product_of(lists.after), lists.after))
   rows = lists.replaced.map(row => "{row.0},{row.1}\n").join("")
   replaced = replacements.parse(with_other_columns(edit rng, "old,new\n{rows}"))
-  found = comparison.compare(parts_list.parse(old_file), parts_list.parse(new_file), replaced)
+  found = comparison.compare(revision_in(old_file), revision_in(new_file), replaced)
   expect report.render(found) == report_of(lists)
 }
 
@@ -193,8 +193,8 @@ test "however rows are moved or lost, a part is only counted where its row says"
   var rng = random.new(seed)
   lines = random_revisions(edit rng).before
   var rows = rows_with_assemblies(indented(edit rng, product_of(lines), lines))
-  expect parts_list.parse(with_both_columns(rows)).assemblies
-    == parts_list.parse(by_assembly(lines)).assemblies
+  expect revision_in(with_both_columns(rows)).assemblies
+    == revision_in(by_assembly(lines)).assemblies
 
   at = 1 + rng.below(rows.size - 1)
   match rng.below(3) {
@@ -203,7 +203,7 @@ test "however rows are moved or lost, a part is only counted where its row says"
     else => _ = rows.remove(at)
   }
 
-  read_back = parts_list.parse(with_both_columns(rows)) catch _ { return }
+  read_back = revision_in(with_both_columns(rows)) catch _ { return }
   for assembly, contents in read_back.assemblies {
     for part, _ in contents {
       expect lines.any(line => line.assembly == assembly and line.part == part)
@@ -236,6 +236,6 @@ test "a loop in either layout is refused, and the message goes round it" (seed: 
 }
 
 fn refusal_of(file: Str) -> Text {
-  _ = parts_list.parse(file) catch e { return "{e}" }
+  _ = revision_in(file) catch e { return "{e}" }
   "accepted"
 }

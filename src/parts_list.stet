@@ -1,19 +1,53 @@
 // Reads a revision from a CSV file, in either of the two usual layouts.
 import ./quantity { Quantity }
+import ./repeats
 import ./revision { Contents, Line, Revision }
 import ./sheet { Mistake, Sheet }
 
-pub fn parse(text: Str) -> Revision {
+// A list that has been read. Only `checked` gives out its revision.
+pub type PartsList {
+  revision: Revision,
+  file: Text,
+  repeated: List<Text> = [],  // The subassemblies whose rows may be copies.
+}
+
+pub data RepeatedRows { file: Text, numbers: List<Text> }
+
+pub RepeatedRows is Shown {
+  fn text(self) -> Text {
+    "{@file}: every row of {@numbers.join(", ")} is given more than once: "
+      + "give a subassembly's rows once, or add the quantities into one row"
+  }
+}
+
+// Refuses lists that could give wrong purchases. This waits until both have been read, so that it
+// can't hide a loop in either.
+pub fn checked(take before: PartsList, take after: PartsList) -> (Revision, Revision) {
+  claim succeeds == (old before.repeated.is_empty() and old after.repeated.is_empty())
+
+  check_repeats(before)
+  check_repeats(after)
+  (take before.revision, take after.revision)
+}
+
+fn check_repeats(list: PartsList) {
+  if not list.repeated.is_empty() {
+    fail RepeatedRows { file: list.file, numbers: list.repeated }
+  }
+}
+
+// `file` is the name that `checked` gives the list in its messages.
+pub fn parse(file: Str, text: Str) -> PartsList {
   var rows = Sheet.open(text, ["level", "assembly", "part", "quantity"])
 
   // An indented export may name each row's assembly too. It repeats the rows of a shared
   // subassembly, so reading it by assembly would count them twice.
-  if rows.has_columns(["level", "part", "quantity"]) { return read_indented(edit rows) }
-  if rows.has_columns(["assembly", "part", "quantity"]) { return read_by_assembly(edit rows) }
+  if rows.has_columns(["level", "part", "quantity"]) { return read_indented(file, edit rows) }
+  if rows.has_columns(["assembly", "part", "quantity"]) { return read_by_assembly(file, edit rows) }
   fail Mistake { line: 1, message: "expected the columns part, quantity, and level or assembly" }
 }
 
-fn read_by_assembly(edit rows: Sheet) -> Revision {
+fn read_by_assembly(file: Str, edit rows: Sheet) -> PartsList {
   var lines = List<Line>()
   while rows.next() {
     lines.push(Line {
@@ -23,13 +57,14 @@ fn read_by_assembly(edit rows: Sheet) -> Revision {
     })
   }
 
-  Revision.of(lines)
+  found = Revision.of(lines)
+  PartsList { file, repeated: repeats.find(lines, found.product), revision: found }
 }
 
 // One row of an indented list, with the lines that are directly below it.
 data Listing { number: Text, line_number: Int, lines: List<Line> = [] }
 
-fn read_indented(edit rows: Sheet) -> Revision {
+fn read_indented(file: Str, edit rows: Sheet) -> PartsList {
   listings = read_listings(edit rows).filter(listing => not listing.lines.is_empty())
 
   // A subassembly that's used in several places may be spelled out in each, but counts once.
@@ -46,7 +81,7 @@ fn read_indented(edit rows: Sheet) -> Revision {
     }
   }
 
-  Revision.of(firsts.values().flat_map(listing => listing.lines))
+  PartsList { revision: Revision.of(firsts.values().flat_map(listing => listing.lines)), file }
 }
 
 fn contents_of(listing: Listing) -> Contents {

@@ -1,19 +1,22 @@
 import tasks
 import ./examples { revision_of }
 
+// Reads a file's revision, without the checks that come before a comparison.
+pub fn revision_in(text: Str) -> Revision { parse("list.csv", text).revision }
+
 fn refusal_of(text: Str) -> Text {
-  _ = parse(text) catch e { return "{e}" }
+  _ = revision_in(text) catch e { return "{e}" }
   "accepted"
 }
 
 test "a spreadsheet's export is read as it is" {
   text =
     "\u{feff}Quantity, Part ,Assembly,Notes\r\n2, WHEEL ,BIKE,\r\n,,,\r\n0.5,\"OIL,5W\",WHEEL,x\r\n"
-  expect parse(text).assemblies == revision_of("BIKE: WHEEL*2; WHEEL: OIL,5W*0.5").assemblies
+  expect revision_in(text).assemblies == revision_of("BIKE: WHEEL*2; WHEEL: OIL,5W*0.5").assemblies
 }
 
 test "part numbers that differ in case or in a leading zero are different parts" {
-  parsed = parse("assembly,part,quantity\nT,m5,1\nT,M5,2\nT,07,3\nT,7,4\n")
+  parsed = revision_in("assembly,part,quantity\nT,m5,1\nT,M5,2\nT,07,3\nT,7,4\n")
   expect ["m5", "M5", "07", "7"].map(number => parsed.total(number).text()) == ["1", "2", "3", "4"]
 }
 
@@ -56,8 +59,10 @@ fn indented(rows: Str) -> Text { "level,part,quantity\n{rows.replace(" ", "\n")}
 
 test "an indented list is the same revision as one by assembly" {
   expected = revision_of("T: A*2 P; A: S Q*3; S: R*0.5")
-  expect parse(indented("0,T, 1,A,2 2,S,1 3,R,0.5 2,Q,3 1,P,1")).assemblies == expected.assemblies
-  expect parse(indented("1,T,1 2,P,1 2,A,2 3,Q,3 3,S,1 4,R,0.5")).assemblies == expected.assemblies
+  expect revision_in(indented("0,T, 1,A,2 2,S,1 3,R,0.5 2,Q,3 1,P,1")).assemblies
+    == expected.assemblies
+  expect revision_in(indented("1,T,1 2,P,1 2,A,2 3,Q,3 3,S,1 4,R,0.5")).assemblies
+    == expected.assemblies
 }
 
 test "a shared subassembly is spelled out once or every time" {
@@ -66,8 +71,8 @@ test "a shared subassembly is spelled out once or every time" {
     "0,T, 1,S,2 1,A,1 2,S,1 3,P,3",
     "0,T, 1,S,2 2,P,3 1,A,1 2,S,1 3,P,1 3,P,2.0",
   )
-  expect parse(indented(rows)).total("P").text() == "9"
-  expect parse("level,assembly,part,quantity\n0,,T,\n1,T,S,1\n2,S,P,3\n1,T,S,1\n2,S,P,3")
+  expect revision_in(indented(rows)).total("P").text() == "9"
+  expect revision_in("level,assembly,part,quantity\n0,,T,\n1,T,S,1\n2,S,P,3\n1,T,S,1\n2,S,P,3")
       .total("P")
       .text()
     == "6"
