@@ -1,0 +1,78 @@
+import server/scenarios { CommandResult }
+import ./main { refused, run_on }
+
+// Rows are given with spaces between them.
+fn assembly_file(rows: Str) -> Text { "assembly,part,quantity,unit\n{rows.replace(" ", "\n")}\n" }
+fn level_file(rows: Str) -> Text { "level,part,quantity,unit\n{rows.replace(" ", "\n")}\n" }
+
+test "a part whose unit changes is refused" with scenarios {
+  expect run_on(
+    assembly_file("LAMP,BULB,1,ea LAMP,CABLE,2,m"),
+    level_file("0,LAMP,1,ea 1,BULB,1,ea 1,CABLE,2,ft"),
+  ) == refused(`new.csv: line 4: CABLE has the unit "ft", but "m" on line 3 of old.csv`)
+}
+
+test "a part with two units in one file is refused" with scenarios {
+  expect run_on(
+    "level,part,quantity\n0,LAMP,1\n1,CABLE,2\n",
+    "assembly,part,quantity,Unit\nLAMP,CABLE,2,m\nLAMP,HEAD,1,ea\nHEAD,CABLE,300,mm\n",
+  ) == refused(`new.csv: line 4: CABLE has the unit "mm", but "m" on line 2 of new.csv`)
+}
+
+test "a subassembly has a unit too, and so do the rows of its second listing" with scenarios {
+  file = level_file("0,T,, 1,S,1,ea 2,P,2,m 1,S,1,ea 2,P,2,ft")
+  expect run_on(file, file)
+    == refused(`old.csv: line 6: P has the unit "ft", but "m" on line 4 of old.csv`)
+  expect run_on(assembly_file("T,S,1,ea S,P,1,"), assembly_file("T,S,1,set S,P,1,"))
+    == refused(`new.csv: line 2: S has the unit "set", but "ea" on line 2 of old.csv`)
+}
+
+test "only A to Z match in either case" with scenarios {
+  expect run_on(assembly_file("T,WIRE,1,Ω"), assembly_file("T,WIRE,1,ω"))
+    == refused(`new.csv: line 2: WIRE has the unit "ω", but "Ω" on line 2 of old.csv`)
+}
+
+test "empty cells, rows of 0, the product and replacements may have any unit" with scenarios {
+  header = "level,part,quantity,unit\n"
+  before =
+    "0,LAMP,1,set\n1,BULB,1,EA\n1,CABLE,2,m\n1,GLUE,5,g\n1,HEAD,1,ea\n2,SHADE,1,ea\n2,CABLE,0,ft\n"
+  after = "0,LAMP,1,ea\n1,BULB,1, ea\n1,CABLE,2.5,\n1,TAPE,0.2,m\n1,HEAD,1,ea\n2,SHADE,1,ea\n"
+  expected = """
+    LAMP -> LAMP
+
+    Structural changes
+      replaced    5 GLUE by 0.2 TAPE in LAMP
+
+    Net change per finished unit
+      CABLE: +0.5 (2 -> 2.5)
+          +0.5 in LAMP (2 -> 2.5)
+      GLUE: -5 (5 -> 0)
+          -5 in LAMP (5 -> 0), replaced by TAPE
+      TAPE: +0.2 (0 -> 0.2)
+          +0.2 in LAMP (0 -> 0.2), replacing GLUE
+
+    No longer needed
+      GLUE (replaced by TAPE)
+
+    """
+  expect run_on(header + before, header + after, "old,new\nGLUE,TAPE\n")
+    == CommandResult { stdout: expected }
+}
+
+test "a parts list can't have two unit columns, but the replacements may" with scenarios {
+  file = assembly_file("T,P,1,m")
+  expect run_on(file, "assembly,part,quantity,unit,Unit\nT,P,1,m,m\n")
+    == refused("new.csv: line 1: two columns have the same name")
+  expect run_on(file, file, "old,unit,new,unit\nP,m,Q,ft\n").exit_code == 0
+}
+
+test "units don't hide a loop, in their own list or in the other" with scenarios {
+  looped = each(
+    assembly_file("CART,AXLE,1,ea AXLE,HUB,1,ea AXLE,HUB,1,ea HUB,AXLE,1,set"),
+    level_file("0,CART,, 1,AXLE,1,ea 2,HUB,1,ea 3,AXLE,1,set"),
+  )
+  other = each("assembly,part,quantity\nCART,AXLE,1\n", assembly_file("T,AXLE,1,m T,AXLE,1,ft"))
+  shown = "assembly AXLE contains itself: AXLE -> HUB -> AXLE"
+  expect run_on(looped, other) == refused("old.csv: {shown}")
+  expect run_on(other, looped) == refused("new.csv: {shown}")
+}
