@@ -1,5 +1,7 @@
+import random
 import server/scenarios { CommandResult }
 import ./main { refused, run_on }
+import ./random_lists { Line, by_assembly, indented, product_of, random_revisions }
 
 // Rows are given with spaces between them.
 fn assembly_file(rows: Str) -> Text { "assembly,part,quantity,unit\n{rows.replace(" ", "\n")}\n" }
@@ -75,4 +77,64 @@ test "units don't hide a loop, in their own list or in the other" with scenarios
   shown = "assembly AXLE contains itself: AXLE -> HUB -> AXLE"
   expect run_on(looped, other) == refused("old.csv: {shown}")
   expect run_on(other, looped) == refused("new.csv: {shown}")
+}
+
+// A unit that was written on a row where it counts.
+data Written { file: Text, line: Int, number: Text, unit: Text }
+
+fn in_either_layout(edit rng: random.Rng, lines: [Line]) -> Text {
+  if rng.below(2) == 0 { by_assembly(lines) } else { indented(edit rng, product_of(lines), lines) }
+}
+
+// Usually adds a unit column. Where a unit counts, it's seldom other than the number's usual one.
+fn with_units(edit rng: random.Rng, file: Text, text: Str, edit written: List<Written>) -> Text {
+  if rng.below(6) == 0 { return text }
+  spellings = [["m", "M", " m ", ""], ["mm", "MM", "mM\t", " "], ["ea", "Ea", "EA ", ""]]
+  var rows = List<Text>()
+  for at, row in text.lines() {
+    [_, number, quantity] = row.split(',').list() else panic("a row has three cells")
+    is_ignored = quantity is "" | "0.000"
+    kind = if is_ignored or rng.below(12) == 0 { rng.below(3) } else { Int(number[0]) % 3 }
+    unit = if at == 0 { "unit" } else { spellings[kind][rng.below(4)] }
+    rows.push("{row},{unit}")
+    if at > 0 and not is_ignored and not unit.is_blank() {
+      written.push(Written { file, line: at + 1, number, unit: unit.trim() })
+    }
+  }
+
+  rows.join("\n")
+}
+
+// The refusal for each two rows that give one number different units.
+fn possible_refusals(written: [Written]) -> List<CommandResult> {
+  written.flat_map(
+    a => written
+      .filter(b => a.number == b.number and a.unit.upper_ascii() != b.unit.upper_ascii())
+      .map(
+        b => refused(
+          "{a.file}: line {a.line}: {a.number} has the unit \"{a.unit}\", "
+            + "but \"{b.unit}\" on line {b.line} of {b.file}"
+        )
+      )
+  )
+}
+
+test "two units for a number are refused, and others change nothing" (seed: u32) with scenarios {
+  var rng = random.new(seed), written = List<Written>()
+  lists = random_revisions(edit rng)
+  before = in_either_layout(edit rng, lists.before)
+  after = in_either_layout(edit rng, lists.after)
+  outcome = run_on(
+    with_units(edit rng, "old.csv", before, edit written),
+    with_units(edit rng, "new.csv", after, edit written),
+  )
+
+  // A list that's refused without its units is refused for the same reason with them.
+  plain = run_on(before, after)
+  refusals = possible_refusals(written)
+  if plain.exit_code != 0 or refusals.is_empty() {
+    expect outcome == plain
+  } else {
+    expect refusals.has(outcome)
+  }
 }
