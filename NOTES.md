@@ -7,8 +7,9 @@
 - **What is bought?** Anything that has no contents of its own in that revision, or only lines
   with a quantity of 0. So a subassembly that's emptied but still used is shown as `now bought`.
   Assemblies are built, so they have no net change and are never listed as no longer needed.
-- **Should a unit column be read?** It isn't, so 2 m becoming 2000 mm shows as +1998, and 2 m
-  becoming 2 ft as no change. We could refuse a part whose units differ.
+- **Should units count in pairing?** We assume not, since the rule on units is about one number.
+  So if 2 m of a subassembly become 2000 mm under a new number, and the two are paired, its count
+  is shown as +1998. Nor do units tell a part from its replacement there. No net change is affected.
 - **Are numbers that look the same one part?** We assume not. `BOLT` and `bolt`, or `BOLT` with an
   invisible character after it, give a loss and a gain, and `BOLT` is listed as no longer needed.
 - **Does a move or a substitution come first?** A move. If P becomes Q in one assembly while Q
@@ -25,18 +26,21 @@
    over every place, and nothing is rounded.
 2. For every part, the listed changes add up exactly to the new total minus the old.
 3. Moving a part between assemblies never shows as a purchase change unless its total changes.
-4. An assembly that contains itself is refused, with the loop shown, whatever repeated rows the
-   lists have.
+4. An assembly that contains itself is refused, with the loop shown, whatever repeated rows or
+   units the lists have.
 5. A part is listed as no longer needed exactly when we bought it before and the new revision uses
    it nowhere.
 6. Renumbering assemblies, or giving a replacements table, never changes what must be bought.
+7. Amounts that the files give in different units are never added or compared as the same part.
 
 ## Other rules that a user would notice
 Reading:
-- A column that's read can't be given twice. Other headings may repeat.
+- A column that's read can't be given twice. Other headings may repeat. A second `unit` in a parts
+  list is a mistake in its header, and so is reported before any loop in it.
 - Part numbers are trimmed, and then compared exactly, including their case.
-- Repeated rows are only refused once all three files have been read, so any other mistake in them
-  comes first. The old list is tested before the new, and the message is about one file.
+- Repeated rows and units are only checked once all three files have been read, so any other mistake
+  comes first. The order is the old list's repeats, the new list's and then the units, and only the
+  first refusal is shown.
 - A quantity of 0 means that the part isn't used there. A negative or empty one is refused.
 - A line with a quantity of 0 can still close a loop, keeps what it names from being a second top
   assembly, and counts when two listings of an assembly are compared. It has no other effect.

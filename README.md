@@ -55,6 +55,8 @@ ignored. A parts list has either of two layouts:
 
 A file with both `level` and `assembly` is read by level, and refused if the two disagree.
 
+A quantity is for one of the assembly that it goes into, and may be a decimal such as 0.25.
+
 **Repeated rows** are added together, so in a list by assembly, give a shared subassembly's rows
 just once. Such a list is refused if it has a subassembly in which every row is given more than
 once, with the same part and an equal quantity, in any order:
@@ -67,8 +69,16 @@ copies, so the rule has two limits. A subassembly that really takes two of every
 each, is refused. And if the copies differ, so that some row is given only once, they're all added
 with no warning.
 
-A quantity is for one of the assembly that it goes into, and may be a decimal such as 0.25. Count
-each part in the same unit throughout both files, since units aren't read.
+**Units** go in an optional `unit` column, in either layout, which gives the unit of that row's part
+or subassembly. They're trimmed, and A to Z match a to z. If one number has two different units,
+within a file or between the two, the comparison is refused. The message gives the first such case:
+
+    bomdiff: new.csv: line 4: CABLE has the unit "ft", but "m" on line 3 of old.csv
+
+Units are ignored on rows with a quantity of 0, and on the finished product's row. An empty cell or
+a missing column agrees with any unit, so a change of unit is missed unless both units are written.
+Nothing is converted, so `m` and `meter` differ, and the report prints no units. Different numbers
+may have different units, even a part and its replacement, or a subassembly and its new number.
 
 The replacements have the columns `old,new`. A number may be in several rows, and chains are followed.
 
@@ -92,6 +102,9 @@ libraries.
   one finished product always make a revision (src/revision.stet).
 - The test for repeated rows finds exactly the subassemblies that its rule describes
   (src/repeats.stet), and no list in which it found one is compared (src/parts_list.stet).
+- Among the units that were read, a conflict is reported exactly when one number has two, and the
+  two that are reported do conflict (src/units.stet). Lists with a conflict aren't compared, and
+  lists with neither a conflict nor such repeats pass both checks (src/parts_list.stet).
 - A part has a net change exactly when the two revisions buy different amounts of it. It has just
   one, and its old and new totals are those amounts. So a move alone is never a purchase, and
   neither the pairing of assemblies nor the replacements can alter a net change
@@ -112,6 +125,8 @@ finds it, and if it weren't real the program would stop with a panic.
   file are tested by examples.
 - That the test for repeated rows is given every row of a list by assembly. Random lists, written
   with their rows repeated for each use, are refused or give the true report (src/repeats.tests).
+- Reading the units from the right rows, and that units which agree never alter the report. Both
+  are compared with a slow model, on random lists in both layouts (src/units.tests).
 - That a row's figures belong to the assembly that it names, the counts of subassemblies in the
   report, splits, merges, substitutions, and all of the printing. Every line of the report is
   compared with a slow model, on random lists with quantities down to a thousandth

@@ -3,11 +3,13 @@ import ./quantity { Quantity }
 import ./repeats
 import ./revision { Contents, Line, Revision }
 import ./sheet { Mistake, Sheet }
+import ./units { Mention }
 
 // A list that has been read. Only `checked` gives out its revision.
 pub type PartsList {
   revision: Revision,
   file: Text,
+  mentions: List<Mention>,
   repeated: List<Text> = [],  // The subassemblies whose rows may be copies.
 }
 
@@ -23,10 +25,14 @@ pub RepeatedRows is Shown {
 // Refuses lists that could give wrong purchases. This waits until both have been read, so that it
 // can't hide a loop in either.
 pub fn checked(take before: PartsList, take after: PartsList) -> (Revision, Revision) {
-  claim succeeds == (old before.repeated.is_empty() and old after.repeated.is_empty())
+  claim succeeds
+    == (old before.repeated.is_empty()
+      and old after.repeated.is_empty()
+      and units.agree(old before.mentions + old after.mentions))
 
   check_repeats(before)
   check_repeats(after)
+  units.check(before.mentions + after.mentions)
   (take before.revision, take after.revision)
 }
 
@@ -38,7 +44,7 @@ fn check_repeats(list: PartsList) {
 
 // `file` is the name that `checked` gives the list in its messages.
 pub fn parse(file: Str, text: Str) -> PartsList {
-  var rows = Sheet.open(text, ["level", "assembly", "part", "quantity"])
+  var rows = Sheet.open(text, ["level", "assembly", "part", "quantity", "unit"])
 
   // An indented export may name each row's assembly too. It repeats the rows of a shared
   // subassembly, so reading it by assembly would count them twice.
@@ -48,24 +54,36 @@ pub fn parse(file: Str, text: Str) -> PartsList {
 }
 
 fn read_by_assembly(file: Str, edit rows: Sheet) -> PartsList {
-  var lines = List<Line>()
+  var lines = List<Line>(), mentions = List<Mention>()
   while rows.next() {
-    lines.push(Line {
+    line = Line {
       assembly: rows.part_number("assembly"),
       part: rows.part_number("part"),
       quantity: rows.quantity(),
-    })
+    }
+
+    if mention_of(file, rows, line) is some(mention) { mentions.push(mention) }
+    lines.push(line)
   }
 
   found = Revision.of(lines)
-  PartsList { file, repeated: repeats.find(lines, found.product), revision: found }
+  PartsList { file, mentions, repeated: repeats.find(lines, found.product), revision: found }
+}
+
+// The unit of the current row, from which `line` was read. None of a part is the same in any unit.
+fn mention_of(file: Str, rows: Sheet, line: Line) -> Mention? {
+  unit = rows.cell("unit")
+  if unit.is_empty() or line.quantity.is_zero() { return none }
+  Mention { number: line.part, unit, file, line: rows.line() }
 }
 
 // One row of an indented list, with the lines that are directly below it.
 data Listing { number: Text, line_number: Int, lines: List<Line> = [] }
 
 fn read_indented(file: Str, edit rows: Sheet) -> PartsList {
-  listings = read_listings(edit rows).filter(listing => not listing.lines.is_empty())
+  var mentions = List<Mention>()
+  listings =
+    read_listings(file, edit rows, edit mentions).filter(listing => not listing.lines.is_empty())
 
   // A subassembly that's used in several places may be spelled out in each, but counts once.
   var firsts = Map<Text, Listing>()
@@ -81,7 +99,8 @@ fn read_indented(file: Str, edit rows: Sheet) -> PartsList {
     }
   }
 
-  PartsList { revision: Revision.of(firsts.values().flat_map(listing => listing.lines)), file }
+  lines = firsts.values().flat_map(listing => listing.lines)
+  PartsList { file, mentions, revision: Revision.of(lines) }
 }
 
 fn contents_of(listing: Listing) -> Contents {
@@ -93,7 +112,7 @@ fn contents_of(listing: Listing) -> Contents {
   contents
 }
 
-fn read_listings(edit rows: Sheet) -> List<Listing> {
+fn read_listings(file: Str, edit rows: Sheet, edit mentions: List<Mention>) -> List<Listing> {
   if not rows.next() { return [] }
   top_level = level_of(rows)
   if not rows.cell("quantity").is_empty() and rows.quantity() != Quantity.whole(1) {
@@ -119,7 +138,9 @@ fn read_listings(edit rows: Sheet) -> List<Listing> {
     part = rows.part_number("part")
     edit parent = listings[path[depth - 1]]
     check_assembly(rows, parent.number)
-    parent.lines.push(Line { assembly: parent.number, part, quantity: rows.quantity() })
+    line = Line { assembly: parent.number, part, quantity: rows.quantity() }
+    if mention_of(file, rows, line) is some(mention) { mentions.push(mention) }
+    parent.lines.push(line)
     path.push(listings.size)
     listings.push(Listing { number: part, line_number: rows.line() })
   }

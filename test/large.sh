@@ -80,3 +80,29 @@ rivals B 1 > new.csv
 compare
 test "$(grep -c '^  renumbered  ' out)" = 2000
 test "$(grep -c '^  [^ ]*: ' out)" = 12
+
+# 100,000 subassemblies in 300,000 lines, with units. It's refused if each one's row is given twice,
+# and if the very last row has another unit.
+kits() {
+  awk -v second="$1" -v last_unit="$2" 'BEGIN {
+    print "assembly,part,quantity,unit"
+    for (n = 0; n < 100000; n++) print "TOP,KIT" n ",1,ea\nKIT" n ",WIRE,1,m\nKIT" n ",WIRE," second ",m"
+    print "TOP,WIRE,1," last_unit
+  }'
+}
+
+expect_refusal() {
+  code=0
+  compare 2> err || code=$?
+  test "$code" = 1
+  test ! -s out
+}
+
+kits 2 m > old.csv
+kits 1 m > new.csv
+expect_refusal
+test "$(grep -o 'KIT[0-9]*' err | sort -u | wc -l)" -eq 100000
+
+kits 2 ft > new.csv
+expect_refusal
+grep -qF 'new.csv: line 300002: WIRE has the unit "ft", but "m" on line 3 of old.csv' err
