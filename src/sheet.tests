@@ -1,0 +1,53 @@
+// Characters that can't be seen, in the numbers of all three files.
+import server/scenarios { CommandResult }
+import ./main { refused, run_on }
+
+const unseen: List<Text> = ["\u{ad}", "\u{200b}", "\u{200c}", "\u{200d}", "\u{2060}", "\u{feff}"]
+
+const header = "assembly,part,quantity\n"
+
+test "a character that can't be seen doesn't make another part" with scenarios {
+  before = "{header}RACK,BOLT,8\nRACK,M5 NUT,8\nRACK,PIN,2\n"
+  after = "{header}RACK,BOLT \u{200b},8\n\u{feff}RACK,M5\u{a0}NUT,10\nRACK,CL\u{ad}IP,2\n"
+  expected = """
+    RACK -> RACK
+
+    Structural changes
+      replaced    2 PIN by 2 CLIP in RACK
+
+    Net change per finished unit
+      CLIP: +2 (0 -> 2)
+          +2 in RACK (0 -> 2), replacing PIN
+      M5 NUT: +2 (8 -> 10)
+          +2 in RACK (8 -> 10)
+      PIN: -2 (2 -> 0)
+          -2 in RACK (2 -> 0), replaced by CLIP
+
+    No longer needed
+      PIN (replaced by CLIP)
+
+    """
+  expect run_on(before, after, "old,new\nPIN\u{2060},CLIP\n") == CommandResult { stdout: expected }
+}
+
+test "a number with nothing else in it is refused as empty" with scenarios {
+  file = "{header}T,P,1\n"
+  number = "{each(unseen)}\u{a0}\u{200b}"
+  expect run_on(file, "{header}T,{number},1\n")
+    == refused(`new.csv: line 2: the column "part" is empty`)
+  expect run_on(file, file, "old,new\nP,{number}\n")
+    == refused(`replaced.csv: line 2: the column "new" is empty`)
+}
+
+test "control characters and direction marks are still refused" with scenarios {
+  file = "{header}T,B\u{200b}{each("\t", "\u{1b}", "\u{200e}", "\u{202e}", "\u{2066}")}C,1\n"
+  expect run_on(file, file) == refused(`old.csv: line 2: the column "part" has a control character`)
+}
+
+test "a character that can't be seen doesn't hide a loop, a repeat or a unit" with scenarios {
+  file = "assembly,part,quantity,unit\nT,A,1,ea\nA,P,1,m\n"
+  expect run_on(file, "{file}A,A\u{200b},1,ea\n")
+    == refused("new.csv: assembly A contains itself: A -> A")
+  expect run_on(file, "{file}A\u{200c},P\u{200d},1,m\n").stderr.contains("every row of A is")
+  expect run_on(file, "{file}T,P\u{ad},1,ft\n").stderr.contains(`P has the unit "ft"`)
+}
