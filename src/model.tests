@@ -175,7 +175,7 @@ test "other columns make no difference, whatever they're called" (seed: u32) {
 }
 
 // The rows of an indented file, each with the number of the assembly that it's in at its end.
-fn rows_with_assemblies(file: Str) -> List<Text> {
+pub fn rows_with_assemblies(file: Str) -> List<Text> {
   var latest = Map<Int, Text>(), rows = List<Text>()
   for row in file.lines()[1..] {
     cells = row.split(',').list()
@@ -187,7 +187,7 @@ fn rows_with_assemblies(file: Str) -> List<Text> {
   rows
 }
 
-fn with_both_columns(rows: [Text]) -> Text { "level,part,quantity,assembly\n{rows.join("\n")}" }
+pub fn with_both_columns(rows: [Text]) -> Text { "level,part,quantity,assembly\n{rows.join("\n")}" }
 
 test "however rows are moved or lost, a part is only counted where its row says" (seed: u32) {
   var rng = random.new(seed)

@@ -1,6 +1,9 @@
 // Characters that can't be seen, in the numbers of all three files.
+import random
 import server/scenarios { CommandResult }
 import ./main { refused, run_on }
+import ./model { rows_with_assemblies, with_both_columns }
+import ./random_lists { by_assembly, indented, product_of, random_revisions }
 
 const unseen: List<Text> = ["\u{ad}", "\u{200b}", "\u{200c}", "\u{200d}", "\u{2060}", "\u{feff}"]
 
@@ -50,4 +53,55 @@ test "a character that can't be seen doesn't hide a loop, a repeat or a unit" wi
     == refused("new.csv: assembly A contains itself: A -> A")
   expect run_on(file, "{file}A\u{200c},P\u{200d},1,m\n").stderr.contains("every row of A is")
   expect run_on(file, "{file}T,P\u{ad},1,ft\n").stderr.contains(`P has the unit "ft"`)
+}
+
+// Rewrites each cell of the columns that hold numbers.
+fn with_numbers(file: Str, rewrite: fn(Str) -> Text) -> Text {
+  var rows = file.lines().map(row => row.split(',').map(cell => copy cell))
+  headings = copy rows[0]
+  for edit row in rows[1..] {
+    for at, heading in headings {
+      if heading is "assembly" | "part" | "old" | "new" { row[at] = rewrite(row[at]) }
+    }
+  }
+
+  rows.map(row => row.join(",")).join("\n")
+}
+
+// Gives a number a space, a letter outside ASCII, and padding that has to be trimmed.
+fn padded(number: Str) -> Text {
+  if number.is_empty() { " " } else { " {number} É\t" }
+}
+
+fn with_unseen(edit rng: random.Rng, number: Str) -> Text {
+  var text = some_unseen(edit rng)
+  for char in number.chars {
+    text.push_char(if char == ' ' and rng.below(3) == 0 { '\u{a0}' } else { char })
+    text.add(some_unseen(edit rng))
+  }
+
+  text
+}
+
+fn some_unseen(edit rng: random.Rng) -> Text {
+  var text = ""
+  while rng.below(5) == 0 { text.add(unseen[rng.below(unseen.size)]) }
+  text
+}
+
+test "unseen characters make no difference, in any number of any file" (seed: u32) with scenarios {
+  var rng = random.new(seed)
+  lists = random_revisions(edit rng)
+  by_level = indented(edit rng, product_of(lists.after), lists.after)
+  files = [
+    by_assembly(lists.before),
+    if rng.below(2) == 0 { by_level } else { with_both_columns(rows_with_assemblies(by_level)) },
+    "old,new\n" + lists.replaced.map(row => "{row.0},{row.1}\n").join(""),
+  ].map(file => with_numbers(file, number => padded(number)))
+  pasted = files.map(file => with_numbers(file, number => with_unseen(edit rng, number)))
+
+  // A random list may be refused for its repeats, but for nothing else.
+  plain = run_on(files[0], files[1], files[2])
+  expect plain.exit_code == 0 or plain.stderr.contains("is given more than once")
+  expect run_on(pasted[0], pasted[1], pasted[2]) == plain
 }
