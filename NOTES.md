@@ -10,8 +10,6 @@
 - **Should units count in pairing?** We assume not, since the rule on units is about one number.
   So if 2 m of a subassembly become 2000 mm under a new number, and the two are paired, its count
   is shown as +1998. Nor do units tell a part from its replacement there. No net change is affected.
-- **Are numbers that look the same one part?** We assume not. `BOLT` and `bolt`, or `BOLT` with an
-  invisible character after it, give a loss and a gain, and `BOLT` is listed as no longer needed.
 - **Does a move or a substitution come first?** A move. If P becomes Q in one assembly while Q
   becomes R in another, Q is shown as moved and P as replaced by R. The other way would be truer to
   the edits, but would list a gain and a loss of Q that cancel.
@@ -32,12 +30,15 @@
    it nowhere.
 6. Renumbering assemblies, or giving a replacements table, never changes what must be bought.
 7. Amounts that the files give in different units are never added or compared as the same part.
+8. U+00AD, U+200B, U+200C, U+200D, U+2060 and U+FEFF, wherever they're added to a number, never
+   change the report. Nor does U+00A0 in place of a space.
 
 ## Other rules that a user would notice
 Reading:
 - A column that's read can't be given twice. Other headings may repeat. A second `unit` in a parts
   list is a mistake in its header, and so is reported before any loop in it.
-- Part numbers are trimmed, and then compared exactly, including their case.
+- Once they're cleaned and trimmed, numbers are compared exactly, including their case. A tab at
+  either end is trimmed, even if an unseen character was beyond it.
 - Repeated rows and units are only checked once all three files have been read, so any other mistake
   comes first. The order is the old list's repeats, the new list's and then the units, and only the
   first refusal is shown.
@@ -47,7 +48,8 @@ Reading:
 - A list with several top assemblies is refused, and so is an indented one that gives a subassembly
   different contents in two places.
 - A file with both a `level` and an `assembly` column is read by level. It's refused if a row below
-  the first names an assembly other than the one that the levels put it in.
+  the first names an assembly other than the one that the levels put it in. An `assembly` cell
+  there that's empty, or has only unseen characters, names none.
 - Numbers that replace each other in a circle are interchangeable, and aren't refused.
 
 Pairing assemblies, in which a part and its replacement count as the same:

@@ -80,6 +80,13 @@ a missing column agrees with any unit, so a change of unit is missed unless both
 Nothing is converted, so `m` and `meter` differ, and the report prints no units. Different numbers
 may have different units, even a part and its replacement, or a subassembly and its new number.
 
+**Characters that can't be seen** don't make another part. In every part and assembly number, in all
+three files, U+00AD, U+200B, U+200C, U+200D, U+2060 and U+FEFF are dropped, and U+00A0 is read as a
+plain space. The number is then trimmed, and is compared and printed in that form. One that's left
+empty is refused, and so is one with a control character or a direction mark in it. Any other
+difference still makes another part, such as case, a second space, another kind of space or a
+lookalike letter. Units, quantities and headings are only trimmed.
+
 The replacements have the columns `old,new`. A number may be in several rows, and chains are followed.
 
 An assembly that contains itself is refused:
@@ -127,6 +134,8 @@ finds it, and if it weren't real the program would stop with a panic.
   with their rows repeated for each use, are refused or give the true report (src/repeats.tests).
 - Reading the units from the right rows, and that units which agree never alter the report. Both
   are compared with a slow model, on random lists in both layouts (src/units.tests).
+- That those unseen characters never change the result, wherever they're put in the numbers of
+  random files (src/sheet.tests).
 - That a row's figures belong to the assembly that it names, the counts of subassemblies in the
   report, splits, merges, substitutions, and all of the printing. Every line of the report is
   compared with a slow model, on random lists with quantities down to a thousandth

@@ -151,7 +151,7 @@ fn read_listings(file: Str, edit rows: Sheet, edit mentions: List<Mention>) -> L
 // Levels only mean something in the order that they were exported in. If the rows name their
 // assemblies too, that shows when they've been sorted or filtered since.
 fn check_assembly(rows: Sheet, by_level: Str) {
-  named = rows.cell("assembly")
+  named = rows.number_cell("assembly")
   if named.is_empty() or named == by_level { return }
   fail rows.mistake(
     "the column \"assembly\" says {named}, but the levels put this row in {by_level}"

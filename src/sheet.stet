@@ -53,9 +53,27 @@ pub fn Sheet.cell(self, column: Str) -> Str {
   unicode.trim(@reader.row[at])
 }
 
+// The current row's cell in the form that numbers are compared in, without the characters that
+// can't be seen. It may be empty.
+pub fn Sheet.number_cell(self, column: Str) -> Text {
+  written = @cell(column)
+  if written.bytes.is_ascii() { return written }
+
+  var seen = ""
+  for char in written.chars {
+    match char {
+      '\u{ad}' | '\u{200b}' | '\u{200c}' | '\u{200d}' | '\u{2060}' | '\u{feff}' => {}
+      '\u{a0}' => seen.push(' ')
+      else => seen.push_char(char)
+    }
+  }
+
+  unicode.trim(seen)
+}
+
 // A part number is printed as it is, so it can't hold what a terminal would act on.
 pub fn Sheet.part_number(self, column: Str) -> Text {
-  number = @cell(column)
+  number = @number_cell(column)
   if number.is_empty() { fail @mistake("the column \"{column}\" is empty") }
   for char in number.chars {
     if char.is_unsafe_to_print() or char is '\n' | '\t' {
