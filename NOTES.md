@@ -1,23 +1,9 @@
 # Notes
 
 ## Open questions about the spec
-- **What do the files look like?** The spec gives no format. They are CSV, as README.md describes.
-- **Does a replacement come with a ratio?** We assume not. The amounts come from the two revisions,
-  so the table can explain a change but never alters a number.
-- **What is bought?** Anything that has no contents of its own in that revision, or only lines
-  with a quantity of 0. So a subassembly that's emptied but still used is shown as `now bought`.
-  Assemblies are built, so they have no net change and are never listed as no longer needed.
 - **Should units count in pairing?** We assume not, since the rule on units is about one number.
   So if 2 m of a subassembly become 2000 mm under a new number, and the two are paired, its count
   is shown as +1998. Nor do units tell a part from its replacement there. No net change is affected.
-- **Does a move or a substitution come first?** A move. If P becomes Q in one assembly while Q
-  becomes R in another, Q is shown as moved and P as replaced by R. The other way would be truer to
-  the edits, but would list a gain and a loss of Q that cancel.
-- **Can a change in the count of assemblies be a move or a substitution?** We assume so. With one
-  less A and one more B, a part in both is `moved`, and one that the table links is `replaced`,
-  though neither assembly was edited.
-- **Should the table outrank contents in pairing?** It only breaks ties. So two small assemblies
-  that are mostly the same fasteners are taken for one that was renumbered, whatever it says.
 
 ## Rules that must always hold
 1. A part's total per finished unit is exact: quantities are multiplied down every level and added
@@ -35,10 +21,11 @@
 
 ## Other rules that a user would notice
 Reading:
+- The files are CSV, as README.md describes.
 - A column that's read can't be given twice. Other headings may repeat. A second `unit` in a parts
   list is a mistake in its header, and so is reported before any loop in it.
-- Once they're cleaned and trimmed, numbers are compared exactly, including their case. A tab at
-  either end is trimmed, even if an unseen character was beyond it.
+- Once they're cleaned and trimmed, numbers are compared exactly, so `BOLT` and `bolt` are two
+  parts. A tab at either end is trimmed, even if an unseen character was beyond it.
 - Repeated rows and units are only checked once all three files have been read, so any other mistake
   comes first. The order is the old list's repeats, the new list's and then the units, and only the
   first refusal is shown.
@@ -52,6 +39,13 @@ Reading:
   there that's empty, or has only unseen characters, names none.
 - Numbers that replace each other in a circle are interchangeable, and aren't refused.
 
+What's bought:
+- Anything that has no contents of its own in that revision, or only lines with a quantity of 0. So
+  a subassembly that's emptied but still used is shown as `now bought`.
+- Assemblies are built, so they have no net change and are never listed as no longer needed.
+- A replacement has no ratio. The amounts come from the two revisions, so the table can explain a
+  change but never alters a number.
+
 Pairing assemblies, in which a part and its replacement count as the same:
 - The two finished products are always paired.
 - An assembly keeps its number if more than half of the smaller version is in the larger, unless
@@ -61,15 +55,20 @@ Pairing assemblies, in which a part and its replacement count as the same:
 - Among identical contents, the very same parts count for more than replacements. Where contents
   give a tie, the table decides, then which paired assembly an unedited one is in, and then the
   order of the numbers.
+- Contents outrank the table. So two small assemblies that are mostly the same fasteners are taken
+  for one that was renumbered, whatever it says.
 - Any that are left are paired by their number, and then by the replacements table.
 
 Describing changes:
-- Wherever one assembly needs less of a part and another needs more, the overlap is a move, even if
-  that comes from a change in how many of those assemblies there are.
+- Wherever one assembly needs less of a part and another needs more, the overlap is a move.
+- A change in the count of assemblies can be a move or a substitution. With one less A and one more
+  B, a part in both is `moved`, and one that the table links is `replaced`, though neither assembly
+  was edited.
 - A part that could have moved more than one way follows the parts that had only one way to go, if
   its amounts then balance exactly. Otherwise a loss goes to a gain of the same size, if any.
 - Moves are found before substitutions. So a part that's replaced in one assembly and newly used in
-  another is shown as moved, and its replacement as a plain increase.
+  another is shown as moved, and its replacement as a plain increase. If P becomes Q in one assembly
+  while Q becomes R in another, Q is shown as moved and P as replaced by R.
 - A substitution is a loss together with a gain in a number that replaces it, in the same assembly
   if possible. It shows both amounts in full, and they needn't be equal.
 - `divided` is a part that moved from one assembly to several. `regrouped` is a line whose quantity

@@ -85,7 +85,7 @@ three files, U+00AD, U+200B, U+200C, U+200D, U+2060 and U+FEFF are dropped, and 
 plain space. The number is then trimmed, and is compared and printed in that form. One that's left
 empty is refused, and so is one with a control character or a direction mark in it. Any other
 difference still makes another part, such as case, a second space, another kind of space or a
-lookalike letter. Units, quantities and headings are only trimmed.
+lookalike letter. Nothing is dropped from a unit, a quantity or a heading.
 
 The replacements have the columns `old,new`. A number may be in several rows, and chains are followed.
 
