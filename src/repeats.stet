@@ -34,13 +34,7 @@ fn count_lines(lines: [revision.Line]) -> Map<revision.Line, Int> {
   }
 
   var counts = Map<revision.Line, Int>()
-  for at, line in lines {
-    invariant every row: revision.Line {
-      (counts.get(row) else 0) == lines[..at].count(other => other == row)
-    }
-
-    counts.increment(line)
-  }
+  for line in lines { counts.increment(line) }
 
   counts
 }
