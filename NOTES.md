@@ -1,9 +1,12 @@
 # Notes
 
 ## Open questions about the spec
-- **Should units count in pairing?** We assume not, since the rule on units is about one number.
-  So if 2 m of a subassembly become 2000 mm under a new number, and the two are paired, its count
-  is shown as +1998. Nor do units tell a part from its replacement there. No net change is affected.
+- **May a part with no unit use up parts whose units differ from each other?** We assume so, since
+  an empty unit agrees with any, and each gives one for one. So 4 g of A and 6 m of B can stand in
+  for 10 of Y. Writing Y's unit anywhere prevents it.
+- **Does the old revision build a subassembly that it only lists with a quantity of 0?** We assume
+  not, since such a line has no effect. So that number's stock serves it in the new revision,
+  whatever contents the old list gave it.
 
 ## Rules that must always hold
 1. A part's total per finished unit is exact: quantities are multiplied down every level and added
@@ -14,10 +17,20 @@
    units the lists have.
 5. A part is listed as no longer needed exactly when we bought it before and the new revision uses
    it nowhere.
-6. Renumbering assemblies, or giving a replacements table, never changes what must be bought.
+6. In the report, renumbering assemblies, or giving a replacements table, never changes what must be
+   bought.
 7. Amounts that the files give in different units are never added or compared as the same part.
 8. U+00AD, U+200B, U+200C, U+200D, U+2060 and U+FEFF, wherever they're added to a number, never
-   change the report. Nor does U+00A0 in place of a space.
+   change the report or the plan. Nor does U+00A0 in place of a space.
+9. Every row of a plan balances exactly, with nothing negative: need is `from_others + from_stock +
+   from_orders + buy + build`, on hand is `from_stock + given + left`, and on order is
+   `from_orders + cancel`. What's given is taken exactly once.
+10. In a plan for N, a bought part's need, plus what's inside the subassemblies taken from stock or
+    orders, is exactly N times its new total.
+11. With no subassemblies in stock or on order, moving parts or renumbering assemblies never changes
+    what a plan buys or cancels.
+12. A plan never uses stock or orders of an old design for a subassembly that has changed, and
+    orders never serve another number.
 
 ## Other rules that a user would notice
 Reading:
@@ -26,9 +39,9 @@ Reading:
   list is a mistake in its header, and so is reported before any loop in it.
 - Once they're cleaned and trimmed, numbers are compared exactly, so `BOLT` and `bolt` are two
   parts. A tab at either end is trimmed, even if an unseen character was beyond it.
-- Repeated rows and units are only checked once all three files have been read, so any other mistake
-  comes first. The order is the old list's repeats, the new list's and then the units, and only the
-  first refusal is shown.
+- Repeated rows and units are only checked once all the files have been read, so any other mistake
+  comes first, even one in the stock file. The order is the old list's repeats, the new list's and
+  then the units, and only the first refusal is shown.
 - A quantity of 0 means that the part isn't used there. A negative or empty one is refused.
 - A line with a quantity of 0 can still close a loop, keeps what it names from being a second top
   assembly, and counts when two listings of an assembly are compared. It has no other effect.
@@ -58,6 +71,8 @@ Pairing assemblies, in which a part and its replacement count as the same:
 - Contents outrank the table. So two small assemblies that are mostly the same fasteners are taken
   for one that was renumbered, whatever it says.
 - Any that are left are paired by their number, and then by the replacements table.
+- Units don't count. So if 2 m of a subassembly become 2000 mm under a new number, and the two are
+  paired, the report shows its count as +1998.
 
 Describing changes:
 - Wherever one assembly needs less of a part and another needs more, the overlap is a move.
@@ -78,3 +93,19 @@ Describing changes:
 - A part that's `now built` has a net change down to 0, but isn't listed as no longer needed.
 - A subassembly whose count only follows that of an assembly above it gets no line of its own,
   unless the assembly that it's in was added or removed.
+
+Planning a batch:
+- N is written in digits alone, and may be of any size. So `+5`, `5.0` and `1e3` are refused.
+- A finished product's number has a row only if the other revision uses it as a part or a
+  subassembly. The N products are never in that row, and never come from stock.
+- The old product is paired with the new one. So if it becomes a subassembly, its stock and orders
+  serve nothing.
+- An old part whose number the new finished product takes can still be used up, for rule 11's sake,
+  though the report doesn't list it as no longer needed.
+- A part that's now built, or a subassembly that's now bought, is a change to whatever holds it. Its
+  own stock and orders still serve it.
+- Two numbers' units differ only if both have one. A unit that only the stock file gives counts too.
+- A chain of `yes` rows may pass through any number, even one that's still used. A `no` row doesn't
+  undo a `yes` row for the same two numbers.
+- A plan's cells aren't altered for a spreadsheet or a terminal. A number may begin with `=`, and a
+  unit is only trimmed.
