@@ -1,9 +1,10 @@
-// The bomdiff command: reads the files, and prints the report or the reason that there is none.
+// The bomdiff command: reads the files, and prints the report, a plan or a refusal.
 import cli
 import io
 import system
 import ./comparison
 import ./parts_list
+import ./plan { Batch }
 import ./replacements { Replacements }
 import ./report
 
@@ -13,9 +14,12 @@ data Options {
   before: cli.File,     // the old revision
   after: cli.File,      // the new revision
   replaced: cli.File?,  // the part numbers that replace others, with the columns old and new
+  build: Batch?,        // in place of the report, print a CSV plan for N of the new revision
 }
 
-Options is cli.Cli { before as "OLD", after as "NEW", replaced as "REPLACEMENTS" }
+Options is cli.Cli {
+  before as "OLD", after as "NEW", replaced as "REPLACEMENTS", build as "--build N"
+}
 
 data Failure { exit_code: u8, message: Text }
 
@@ -33,11 +37,16 @@ fn run(options: Options) {
     Replacements.of([])
   }
 
-  (before, after) = parts_list.checked(old_list, new_list) catch e {
+  (before, after, units) = parts_list.checked(old_list, new_list) catch e {
     fail Failure { exit_code: 1, message: "{e}" }
   }
 
-  output = report.render(comparison.compare(before, after, replaced))
+  output = if options.build is some(batch) {
+    plan.render(plan.make(before, after, batch), after, units)
+  } else {
+    report.render(comparison.compare(before, after, replaced))
+  }
+
   io.with_stdout(add => add(output)) catch e {
     fail Failure { exit_code: 3, message: "the output is incomplete: {e.text()}" }
   }

@@ -80,13 +80,20 @@ test "a reader that goes away ends the tool with 141" with scenarios {
 }
 
 // Runs the command on files with these contents.
-pub fn run_on(old_file: Str, new_file: Str, table_file: Str = "old,new\n") -> CommandResult {
+pub fn run_on(
+  old_file: Str,
+  new_file: Str,
+  table_file: Str = "old,new\n",
+  options: Str = "",
+) -> CommandResult {
   var outcome = CommandResult {}
   scenarios.run(
     main,
     autostart: false,
     files: [("old.csv", old_file), ("new.csv", new_file), ("replaced.csv", table_file)],
-    () => { outcome = run_command("old.csv new.csv replaced.csv") },
+    () => {
+      outcome = run_command("old.csv new.csv replaced.csv {options}")
+    },
   )
 
   outcome

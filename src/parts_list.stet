@@ -3,7 +3,7 @@ import ./quantity { Quantity }
 import ./repeats
 import ./revision { Contents, Line, Revision }
 import ./sheet { Mistake, Sheet }
-import ./units { Mention }
+import ./units { Mention, Units }
 
 // A list that has been read. Only `checked` gives out its revision.
 pub type PartsList {
@@ -24,7 +24,7 @@ pub RepeatedRows is Shown {
 
 // Refuses lists that could give wrong purchases. This waits until both have been read, so that it
 // can't hide a loop in either.
-pub fn checked(take before: PartsList, take after: PartsList) -> (Revision, Revision) {
+pub fn checked(take before: PartsList, take after: PartsList) -> (Revision, Revision, Units) {
   claim succeeds
     == (old before.repeated.is_empty()
       and old after.repeated.is_empty()
@@ -32,8 +32,8 @@ pub fn checked(take before: PartsList, take after: PartsList) -> (Revision, Revi
 
   check_repeats(before)
   check_repeats(after)
-  units.check(before.mentions + after.mentions)
-  (take before.revision, take after.revision)
+  agreed = units.check(before.mentions + after.mentions)
+  (take before.revision, take after.revision, agreed)
 }
 
 fn check_repeats(list: PartsList) {

@@ -106,6 +106,15 @@ pub spec fn Revision.share(self, assembly: Text, part: Text) -> Int {
 
 pub fn Revision.is_assembly(self, number: Str) -> Bool { @assemblies.has(number) }
 
+// Whether it's a part or a subassembly that the finished product takes some of.
+pub fn Revision.is_component(self, number: Str) -> Bool {
+  number != @product and @totals.get(number) is some(total) and not total.is_zero()
+}
+
+pub fn Revision.components(self) -> List<Text> {
+  @totals.keys().filter(number => @is_component(number))
+}
+
 pub fn add_quantity(edit quantities: Map<Text, Quantity>, number: Str, more: Quantity) {
   claim every other: Text {
     quantities.has(other) == ((old quantities).has(other) or other == number)

@@ -22,10 +22,19 @@ spec fn clash(a: Mention, b: Mention) -> Bool {
   a.number == b.number and a.unit.lower_ascii() != b.unit.lower_ascii()
 }
 
-pub fn check(mentions: [Mention]) {
-  claim succeeds == agree(mentions)
+// The one unit of each number that has any.
+pub type Units { mentions: List<Mention>, firsts: Map<Text, Size> }
+
+// The unit as it was first written. It's empty if the number has none.
+pub fn Units.of(self, number: Str) -> Str {
+  first = @firsts.get(number) else return ""
+  @mentions[first].unit
+}
+
+pub fn check(take mentions: List<Mention>) -> Units {
+  claim succeeds == agree(old mentions)
   claim if fails Conflict { first, second } {
-    mentions.has(first) and mentions.has(second) and clash(first, second)
+    (old mentions).has(first) and (old mentions).has(second) and clash(first, second)
   }
 
   var firsts = Map<Text, Size>()
@@ -40,4 +49,6 @@ pub fn check(mentions: [Mention]) {
       fail Conflict { first, second: mention }
     }
   }
+
+  Units { mentions, firsts }
 }
