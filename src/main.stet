@@ -7,18 +7,24 @@ import ./parts_list
 import ./plan { Batch }
 import ./replacements { Replacements }
 import ./report
+import ./stock { Stock }
 
 // Compares two revisions of a parts list, and tells moves from changes in what must be bought.
 // A parts list is a CSV file with the columns part, quantity, and level or assembly.
 data Options {
-  before: cli.File,     // the old revision
-  after: cli.File,      // the new revision
+  before: cli.File,  // the old revision
+  after: cli.File,  // the new revision
   replaced: cli.File?,  // the part numbers that replace others, with the columns old and new
-  build: Batch?,        // in place of the report, print a CSV plan for N of the new revision
-}
+  build: Batch?,  // in place of the report, print a CSV plan for N of the new revision
+  stock: cli.File?,  // what the plan can use, with the columns part, on_hand and perhaps on_order
+} where stock is none or build is not none, "--stock needs --build"
 
 Options is cli.Cli {
-  before as "OLD", after as "NEW", replaced as "REPLACEMENTS", build as "--build N"
+  before as "OLD",
+  after as "NEW",
+  replaced as "REPLACEMENTS",
+  build as "--build N",
+  stock as "--stock FILE"
 }
 
 data Failure { exit_code: u8, message: Text }
@@ -37,12 +43,18 @@ fn run(options: Options) {
     Replacements.of([])
   }
 
-  (before, after, units) = parts_list.checked(old_list, new_list) catch e {
+  stocked = if options.stock is some(file) {
+    load(file, text => stock.parse(file.text(), text))
+  } else {
+    Stock.new()
+  }
+
+  (before, after, units) = parts_list.checked(old_list, new_list, stocked.mentions) catch e {
     fail Failure { exit_code: 1, message: "{e}" }
   }
 
   output = if options.build is some(batch) {
-    plan.render(plan.make(before, after, batch), after, units)
+    plan.render(plan.make(before, after, stocked, batch), after, units)
   } else {
     report.render(comparison.compare(before, after, replaced))
   }

@@ -85,12 +85,18 @@ pub fn run_on(
   new_file: Str,
   table_file: Str = "old,new\n",
   options: Str = "",
+  stock_file: Str = "",
 ) -> CommandResult {
   var outcome = CommandResult {}
   scenarios.run(
     main,
     autostart: false,
-    files: [("old.csv", old_file), ("new.csv", new_file), ("replaced.csv", table_file)],
+    files: [
+      ("old.csv", old_file),
+      ("new.csv", new_file),
+      ("replaced.csv", table_file),
+      ("stock.csv", stock_file),
+    ],
     () => {
       outcome = run_command("old.csv new.csv replaced.csv {options}")
     },

@@ -23,17 +23,30 @@ pub RepeatedRows is Shown {
 }
 
 // Refuses lists that could give wrong purchases. This waits until both have been read, so that it
-// can't hide a loop in either.
-pub fn checked(take before: PartsList, take after: PartsList) -> (Revision, Revision, Units) {
+// can't hide a loop in either. The stock's units only count for the numbers that a list uses.
+pub fn checked(
+  take before: PartsList,
+  take after: PartsList,
+  stocked: [Mention],
+) -> (Revision, Revision, Units) {
   claim succeeds
     == (old before.repeated.is_empty()
       and old after.repeated.is_empty()
-      and units.agree(old before.mentions + old after.mentions))
+      and units.agree(
+        old before.mentions
+          + old after.mentions
+          + in_use(stocked, old before.revision, old after.revision)
+      ))
 
   check_repeats(before)
   check_repeats(after)
-  agreed = units.check(before.mentions + after.mentions)
+  agreed =
+    units.check(before.mentions + after.mentions + in_use(stocked, before.revision, after.revision))
   (take before.revision, take after.revision, agreed)
+}
+
+fn in_use(mentions: [Mention], before: Revision, after: Revision) -> List<Mention> {
+  mentions.filter(each => before.is_component(each.number) or after.is_component(each.number))
 }
 
 fn check_repeats(list: PartsList) {

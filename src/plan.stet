@@ -3,6 +3,7 @@ import csv
 import ./allocation { Allocation }
 import ./quantity { Quantity }
 import ./revision { Revision }
+import ./stock { Stock }
 import ./units { Units }
 
 // How many finished units to build.
@@ -22,14 +23,20 @@ pub Batch is FromText {
   }
 }
 
-pub fn make(before: Revision, after: Revision, batch: Batch) -> Allocation {
-  var plan = Allocation.of((before.components() + after.components()).sorted())
+pub fn make(before: Revision, after: Revision, stock: Stock, batch: Batch) -> Allocation {
+  numbers = Set.of(before.components() + after.components()).keys().sorted()
+  var plan = Allocation.of(numbers, stock)
 
   // An assembly's need is complete once all those above it have been visited.
   for assembly in reverse after.bottom_up {
+    if after.is_component(assembly) and not before.is_built(assembly) { plan.use_own(assembly) }
     count = if assembly == after.product { batch.count } else { plan.unmet(assembly) }
     if count.is_zero() { continue }
     for part, quantity in after.assemblies[assembly] { plan.add_need(part, count.times(quantity)) }
+  }
+
+  for number in numbers {
+    if after.is_bought(number) { plan.use_own(number) }
   }
 
   plan
@@ -50,13 +57,13 @@ pub fn render(plan: Allocation, after: Revision, units: Units) -> Text {
       units.of(number),
       row.need.text(),
       "0",
-      "0",
-      "0",
+      row.from_stock.text(),
+      row.from_orders.text(),
       if is_built { "0" } else { row.unmet.text() },
       if is_built { row.unmet.text() } else { "0" },
+      row.cancel.text(),
       "0",
-      "0",
-      "0",
+      row.left.text(),
       "",
     ])
   }

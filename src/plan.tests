@@ -15,6 +15,16 @@ pub fn file_of(outline: Str) -> Text {
     + lines_of(outline).map(line => "{line.assembly},{line.part},{line.quantity}\n").join("")
 }
 
+pub fn run_plan(
+  before: Str,
+  after: Str,
+  count: Int,
+  stock_file: Str,
+  table_file: Str = "old,new\n",
+) -> CommandResult {
+  run_on(before, after, table_file, "--build {count} --stock stock.csv", stock_file)
+}
+
 test "a plan has a row for each number that's used, with its first unit" with scenarios {
   before = """
     assembly,part,quantity,unit
@@ -82,4 +92,28 @@ test "lists that are refused for a report are refused for a plan" with scenarios
     == refused("new.csv: assembly S contains itself: S -> S")
   repeated = file_of("T: S; S: P P")
   expect run_on(repeated, file, options: "--build 1") == run_on(repeated, file)
+}
+
+test "stock serves a number that's now bought or now built, but not a changed design"
+    with scenarios {
+  top = "PUMP: HEAD MOTOR BASE; HEAD: VALVE*2 BODY"
+  before = file_of("{top}; VALVE: SEAL-N BALL SEAT; MOTOR: ROTOR STATOR")
+  after = file_of("{top}; VALVE: SEAL-V BALL SEAT; BASE: PLATE FOOT*4")
+  stocked = "part,on_hand,on_order\nHEAD,2,\nVALVE,3,\nSEAL-N,20,\nMOTOR,1,2\nBASE,2,1\nROTOR,4,4\n"
+  expected = """
+    BALL,,10,0,0,0,10,0,0,0,0,
+    BASE,,5,0,2,1,0,2,0,0,0,
+    BODY,,5,0,0,0,5,0,0,0,0,
+    FOOT,,8,0,0,0,8,0,0,0,0,
+    HEAD,,5,0,0,0,0,5,0,0,2,
+    MOTOR,,5,0,1,2,2,0,0,0,0,
+    PLATE,,2,0,0,0,2,0,0,0,0,
+    ROTOR,,0,0,0,0,0,0,4,0,4,
+    SEAL-N,,0,0,0,0,0,0,0,0,20,
+    SEAL-V,,10,0,0,0,10,0,0,0,0,
+    SEAT,,10,0,0,0,10,0,0,0,0,
+    STATOR,,0,0,0,0,0,0,0,0,0,
+    VALVE,,10,0,0,0,0,10,0,0,3,
+    """
+  expect run_plan(before, after, 5, stocked, "old,new\nSEAL-N,SEAL-V\n") == planned(expected)
 }

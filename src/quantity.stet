@@ -111,6 +111,12 @@ pub fn Quantity.times(self, other: Quantity) -> Quantity {
   Quantity.of_units(@digits.mul(other.digits), places)
 }
 
+pub fn Quantity.at_most(self, limit: Quantity) -> Quantity {
+  claim result.value() == min(@value(), limit.value())
+
+  if @minus(limit).is_negative() { self } else { limit }
+}
+
 pub fn Quantity.abs(self) -> Quantity {
   claim result.value() == max(@value(), -@value())
 

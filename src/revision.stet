@@ -111,6 +111,15 @@ pub fn Revision.is_component(self, number: Str) -> Bool {
   number != @product and @totals.get(number) is some(total) and not total.is_zero()
 }
 
+pub fn Revision.is_bought(self, number: Str) -> Bool {
+  not @is_assembly(number) and @is_component(number)
+}
+
+// An assembly that only lines of 0 lead to isn't built.
+pub fn Revision.is_built(self, number: Str) -> Bool {
+  @is_assembly(number) and not @total(number).is_zero()
+}
+
 pub fn Revision.components(self) -> List<Text> {
   @totals.keys().filter(number => @is_component(number))
 }

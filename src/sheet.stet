@@ -84,8 +84,8 @@ pub fn Sheet.part_number(self, column: Str) -> Text {
   number
 }
 
-pub fn Sheet.quantity(self) -> Quantity {
-  written = @cell("quantity")
+pub fn Sheet.quantity(self, column: Str = "quantity") -> Quantity {
+  written = @cell(column)
   Quantity.parse(written)
     else fail @mistake("expected a quantity such as 4 or 0.25, but found \"{written}\"")
 }
