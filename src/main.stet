@@ -54,7 +54,7 @@ fn run(options: Options) {
   }
 
   output = if options.build is some(batch) {
-    plan.render(plan.make(before, after, stocked, batch), after, units)
+    plan.render(plan.make(before, after, replaced, units, stocked, batch), after, units)
   } else {
     report.render(comparison.compare(before, after, replaced))
   }

@@ -1,7 +1,10 @@
 // What to buy, build and cancel for a batch of the new revision.
 import csv
 import ./allocation { Allocation }
+import ./designs
+import ./pairing
 import ./quantity { Quantity }
+import ./replacements { Replacements }
 import ./revision { Revision }
 import ./stock { Stock }
 import ./units { Units }
@@ -23,13 +26,25 @@ pub Batch is FromText {
   }
 }
 
-pub fn make(before: Revision, after: Revision, stock: Stock, batch: Batch) -> Allocation {
+pub fn make(
+  before: Revision,
+  after: Revision,
+  replacements: Replacements,
+  units: Units,
+  stock: Stock,
+  batch: Batch,
+) -> Allocation {
   numbers = Set.of(before.components() + after.components()).keys().sorted()
   var plan = Allocation.of(numbers, stock)
+  places = pairing.pair_assemblies(before, after, replacements)
+  unchanged = designs.unchanged(before, after, places, units)
 
   // An assembly's need is complete once all those above it have been visited.
   for assembly in reverse after.bottom_up {
-    if after.is_component(assembly) and not before.is_built(assembly) { plan.use_own(assembly) }
+    if after.is_component(assembly) {
+      supply_subassembly(edit plan, before, after, assembly, unchanged.get(assembly))
+    }
+
     count = if assembly == after.product { batch.count } else { plan.unmet(assembly) }
     if count.is_zero() { continue }
     for part, quantity in after.assemblies[assembly] { plan.add_need(part, count.times(quantity)) }
@@ -40,6 +55,26 @@ pub fn make(before: Revision, after: Revision, stock: Stock, batch: Batch) -> Al
   }
 
   plan
+}
+
+// `same_design` is the old subassembly that this one is paired with, if it's unchanged.
+fn supply_subassembly(
+  edit plan: Allocation,
+  before: Revision,
+  after: Revision,
+  number: Text,
+  same_design: Text?,
+) {
+  if same_design is some(giver) and giver != number and is_old_design(before, after, giver) {
+    plan.give(giver, number)
+  }
+
+  if same_design == number or not is_old_design(before, after, number) { plan.use_own(number) }
+}
+
+// Whether the number's stock and orders were made to the old revision's list.
+fn is_old_design(before: Revision, after: Revision, number: Str) -> Bool {
+  before.is_built(number) and not after.is_bought(number)
 }
 
 const columns: List<Text> = [
@@ -56,15 +91,15 @@ pub fn render(plan: Allocation, after: Revision, units: Units) -> Text {
       number,
       units.of(number),
       row.need.text(),
-      "0",
+      row.from_others.text(),
       row.from_stock.text(),
       row.from_orders.text(),
       if is_built { "0" } else { row.unmet.text() },
       if is_built { row.unmet.text() } else { "0" },
       row.cancel.text(),
-      "0",
+      row.given.text(),
       row.left.text(),
-      "",
+      row.gifts.map(gift => "{gift.amount} {gift.giver}").join("; "),
     ])
   }
 

@@ -31,6 +31,12 @@ pub fn Units.of(self, number: Str) -> Str {
   @mentions[first].unit
 }
 
+// A number with no unit agrees with any other.
+pub fn Units.differ(self, a: Str, b: Str) -> Bool {
+  (first, second) = (@of(a), @of(b))
+  not first.is_empty() and not second.is_empty() and first.lower_ascii() != second.lower_ascii()
+}
+
 pub fn check(take mentions: List<Mention>) -> Units {
   claim succeeds == agree(old mentions)
   claim if fails Conflict { first, second } {

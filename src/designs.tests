@@ -1,0 +1,91 @@
+import server/scenarios
+import ./plan { file_of, planned, run_plan }
+
+test "old subassemblies serve the ones they're paired with, if unchanged" with scenarios {
+  cart = "CART: FRONT REAR; FRONT: WHL-1*2 TILLER PIVOT; REAR: WHL-1*2 AXLE BRAKE PIN*2; "
+    + "WHL-1: RIM HUB; HUB: SHELL BEARING*2"
+  revised = cart.replace("WHL-1", "WHL-2").replace("PIN*2", "PIN*3")
+  stocked =
+    "part,on_hand,on_order\nFRONT,3,1\nREAR,2,1\nWHL-1,5,4\nWHL-2,2,3\nHUB,7,\nBEARING,10,50\n"
+  expected = """
+    AXLE,,10,0,0,0,10,0,0,0,0,
+    BEARING,,30,0,10,20,0,0,30,0,0,
+    BRAKE,,10,0,0,0,10,0,0,0,0,
+    FRONT,,10,0,3,1,0,6,0,0,0,
+    HUB,,22,0,7,0,0,15,0,0,0,
+    PIN,,30,0,0,0,30,0,0,0,0,
+    PIVOT,,6,0,0,0,6,0,0,0,0,
+    REAR,,10,0,0,0,0,10,1,0,2,
+    RIM,,22,0,0,0,22,0,0,0,0,
+    SHELL,,15,0,0,0,15,0,0,0,0,
+    TILLER,,6,0,0,0,6,0,0,0,0,
+    WHL-1,,0,0,0,0,0,0,4,5,0,
+    WHL-2,,32,5,2,3,0,22,0,0,0,5 WHL-1
+    """
+  expect run_plan(file_of(cart), file_of(revised), 10, stocked) == planned(expected)
+}
+
+// The rows for A and B in a plan for 10. A has 3 on hand and 1 on order, and B has 4 and 2.
+fn rows_for(before: Str, after: Str) -> List<Text> {
+  run_plan(file_of(before), file_of(after), 10, "part,on_hand,on_order\nA,3,1\nB,4,2\n").stdout
+    .lines()
+    .filter(row => row[0] is 'A' | 'B')
+    .map(row => copy row)
+}
+
+test "when two numbers are swapped, stock follows the design and orders are cancelled"
+    with scenarios {
+  expect rows_for("T: A B; A: P Q; B: R S", "T: A B; B: P Q; A: R S")
+    == ["A,,10,4,0,0,0,6,1,3,0,4 B", "B,,10,3,0,0,0,7,2,4,0,3 A"]
+}
+
+test "a number that's now bought keeps its stock, though its design goes on" with scenarios {
+  expect rows_for("T: A; A: P Q", "T: A B; B: P Q")
+    == ["A,,10,0,3,1,6,0,0,0,0,", "B,,10,0,4,2,0,4,0,0,0,"]
+}
+
+test "any difference in the contents is a change, in either direction" with scenarios {
+  usual = "T: A; A: P Q S; S: R"
+  other = "T: A; A: " + each(
+    "P S; S: R",
+    "P Q*2 S; S: R",
+    "P X S; S: R",
+    "P Q S*2; S: R",
+    "P Q S; S: R*2",
+    "P Q S",
+    "P Q R",
+  )
+  expect rows_for(usual, other) == ["A,,10,0,0,0,0,10,1,0,3,"]
+  expect rows_for(other, usual) == ["A,,10,0,0,0,0,10,1,0,3,"]
+}
+
+test "a finished product neither gives nor takes" with scenarios {
+  expect rows_for("A: P", "T: A; A: P") == ["A,,10,0,0,0,0,10,1,0,3,"]
+  expect rows_for("T: A; A: P", "A: P") == ["A,,0,0,0,0,0,0,1,0,3,"]
+}
+
+test "the old revision doesn't build what it lists with a quantity of 0" with scenarios {
+  expect rows_for("T: A*0 R; A: P", "T: A R; A: Q") == ["A,,10,0,3,1,0,6,0,0,0,"]
+  expect rows_for("T: A*0 R; A: P", "T: B R; B: P") == ["B,,10,0,4,2,0,4,0,0,0,"]
+}
+
+test "a new unit changes a renumbered subassembly, and the one that it's in" with scenarios {
+  before = "assembly,part,quantity,unit\nT,K,1,\nK,A,1,m\nA,P,1,\n"
+  after = file_of("T: K; K: B; B: P")
+  stocked = "part,on_hand,unit\nK,2,\nA,3,\nB,1,"
+  same = """
+    A,m,0,0,0,0,0,0,0,3,0,
+    B,M,8,3,1,0,0,4,0,0,0,3 A
+    K,,10,0,2,0,0,8,0,0,0,
+    P,,4,0,0,0,4,0,0,0,0,
+    """
+  changed = """
+    A,m,0,0,0,0,0,0,0,0,3,
+    B,ft,10,0,1,0,0,9,0,0,0,
+    K,,10,0,0,0,0,10,0,0,2,
+    P,,9,0,0,0,9,0,0,0,0,
+    """
+  expect run_plan(before, after, 10, "{stocked}M") == planned(same)
+  expect run_plan(before, after, 10, stocked) == planned(same.replace("M", ""))
+  expect run_plan(before, after, 10, "{stocked}ft") == planned(changed)
+}
