@@ -38,7 +38,7 @@ fn run(options: Options) {
   old_list = load(options.before, text => parts_list.parse(options.before.text(), text))
   new_list = load(options.after, text => parts_list.parse(options.after.text(), text))
   replaced = if options.replaced is some(file) {
-    load(file, text => replacements.parse(text))
+    load(file, text => replacements.parse(text, is_for_plan: options.build is not none))
   } else {
     Replacements.of([])
   }

@@ -50,6 +50,16 @@ pub fn make(
     for part, quantity in after.assemblies[assembly] { plan.add_need(part, count.times(quantity)) }
   }
 
+  for giver in numbers {
+    if before.is_bought(giver)
+        and not after.is_component(giver)
+        and not stock.on_hand(giver).is_zero() {
+      for taker in replacements.takers(giver) {
+        if after.is_bought(taker) and not units.differ(giver, taker) { plan.give(giver, taker) }
+      }
+    }
+  }
+
   for number in numbers {
     if after.is_bought(number) { plan.use_own(number) }
   }

@@ -117,3 +117,156 @@ test "stock serves a number that's now bought or now built, but not a changed de
     """
   expect run_plan(before, after, 5, stocked, "old,new\nSEAL-N,SEAL-V\n") == planned(expected)
 }
+
+test "a bike's old grips are used up, and its old wheels aren't" with scenarios {
+  before = """
+    level,part,quantity
+    0,BIKE-A,
+    1,FRAME-SET,1
+    2,FRAME,1
+    2,FORK,1
+    2,BOLT-M5,6
+    2,REFLECTOR,1
+    1,WHL-100,2
+    2,RIM,1
+    2,SPOKE,32
+    2,HUB,1
+    2,TAPE,1.9
+    1,COCKPIT,1
+    2,BAR,1
+    2,GRIP,2
+    2,LEVER,2
+    2,CABLE,1.5
+    2,BELL,1
+    """
+  after = """
+    level,part,quantity
+    0,BIKE-B,
+    1,FRAME-SET,1
+    2,FRAME,1
+    2,FORK,1
+    2,BOLT-M5,2
+    1,WHL-200,2
+    2,RIM,1
+    2,SPOKE,36
+    2,HUB,1
+    2,TAPE,1.9
+    2,REFLECTOR,1
+    1,COCKPIT,1
+    2,BAR,1
+    2,GRIP-CORK,2
+    2,BOLT-M5,4
+    1,BRAKES,1
+    2,LEVER,2
+    2,CABLE,1.5
+    """
+  stocked = """
+    part,on_hand,on_order
+    GRIP,30,100
+    GRIP-CORK,10,
+    BELL,12,50
+    SPOKE,1000,2000
+    SPOKE,200,
+    BOLT-M5,250,100
+    WHL-100,6,
+    TAPE,20.5,
+    SADDLE,9,9
+    BIKE-B,3,
+    """
+  expected = """
+    BAR,,50,0,0,0,50,0,0,0,0,
+    BELL,,0,0,0,0,0,0,50,0,12,
+    BOLT-M5,,300,0,250,50,0,0,50,0,0,
+    BRAKES,,50,0,0,0,0,50,0,0,0,
+    CABLE,,75,0,0,0,75,0,0,0,0,
+    COCKPIT,,50,0,0,0,0,50,0,0,0,
+    FORK,,50,0,0,0,50,0,0,0,0,
+    FRAME,,50,0,0,0,50,0,0,0,0,
+    FRAME-SET,,50,0,0,0,0,50,0,0,0,
+    GRIP,,0,0,0,0,0,0,100,30,0,
+    GRIP-CORK,,100,30,10,0,60,0,0,0,0,30 GRIP
+    HUB,,100,0,0,0,100,0,0,0,0,
+    LEVER,,100,0,0,0,100,0,0,0,0,
+    REFLECTOR,,100,0,0,0,100,0,0,0,0,
+    RIM,,100,0,0,0,100,0,0,0,0,
+    SPOKE,,3600,0,1200,2000,400,0,0,0,0,
+    TAPE,,190,0,20.5,0,169.5,0,0,0,0,
+    WHL-100,,0,0,0,0,0,0,0,0,6,
+    WHL-200,,100,0,0,0,0,100,0,0,0,
+    """
+  expect run_plan(before, after, 50, stocked, "old,new,use_up\nGRIP,GRIP-CORK,yes\n")
+    == planned(expected)
+}
+
+test "parts are used up in order, through yes rows alone, unless the units differ" with scenarios {
+  before = """
+    assembly,part,quantity,unit
+    RACK,A,1,ea
+    RACK,B,1,
+    RACK,C,1,ea
+    RACK,D,2,ea
+    RACK,GLUE,5,g
+    """
+  after = """
+    assembly,part,quantity,unit
+    RACK,D,1,ea
+    RACK,X,1,EA
+    RACK,Y,3,ea
+    RACK,TAPE,0.2,m
+    """
+  replaced = """
+    old,new,use_up
+    B,MID,yes
+    MID,Y,Yes
+    A,Y,yes
+    A,X,YES
+    C,MID,no
+    D,Y,yes
+    GLUE,TAPE,yes
+    """
+  stocked = "part,on_hand\nA,14\nB,6\nC,50\nD,25\nX,3\nY,5\nGLUE,400\n"
+  expected = """
+    A,ea,0,0,0,0,0,0,0,14,0,
+    B,,0,0,0,0,0,0,0,6,0,
+    C,ea,0,0,0,0,0,0,0,0,50,
+    D,ea,10,0,10,0,0,0,0,0,15,
+    GLUE,g,0,0,0,0,0,0,0,0,400,
+    TAPE,m,2,0,0,0,2,0,0,0,0,
+    X,EA,10,10,0,0,0,0,0,0,3,10 A
+    Y,ea,30,10,5,0,15,0,0,0,0,4 A; 6 B
+    """
+  expect run_plan(before, after, 10, stocked, replaced) == planned(expected)
+}
+
+test "a subassembly isn't used up, and doesn't use a part up" with scenarios {
+  expected = """
+    A,,0,0,0,0,0,0,0,0,5,
+    B,,1,0,0,0,0,1,0,0,0,
+    P,,0,0,0,0,0,0,0,0,5,
+    Q,,1,0,0,0,1,0,0,0,0,
+    """
+  expect run_plan(
+    file_of("T: A; A: P"),
+    file_of("T: B; B: Q"),
+    1,
+    "part,on_hand\nA,5\nP,5\n",
+    "old,new,use_up\nA,Q,yes\nP,B,yes\n",
+  ) == planned(expected)
+}
+
+test "a part is still used up if the new product takes its number" with scenarios {
+  after = file_of(each("T: Q", "P: Q"))
+  expect run_plan(file_of("T: P"), after, 3, "part,on_hand\nP,2\n", "old,new,use_up\nP,Q,yes\n")
+    == planned("P,,0,0,0,0,0,0,0,2,0,\nQ,,3,2,0,0,1,0,0,0,0,2 P")
+}
+
+test "only a plan reads use_up" with scenarios {
+  file = file_of("T: P")
+  (unclear, twice) = ("old,new,use_up\nX,Y,y\n", "old,new,use_up,use_up\nX,Y,no,no\n")
+  expect run_on(file, file, unclear, "--build 1")
+    == refused(`replaced.csv: line 2: expected yes or no in the column "use_up", but found "y"`)
+  expect run_on(file, file, twice, "--build 1")
+    == refused("replaced.csv: line 1: two columns have the same name")
+  expect run_on(file, file, unclear) == run_on(file, file)
+  expect run_on(file, file, twice) == run_on(file, file)
+}

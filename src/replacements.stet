@@ -2,11 +2,18 @@
 import graph
 import ./sheet { Mistake, Sheet }
 
-pub type Replacements { replaced_by: Map<Text, List<Text>>, families: Map<Text, Text> }
+// For each old number, the new ones in its rows.
+type Links = Map<Text, List<Text>>
+
+pub type Replacements {
+  replaced_by: Links,
+  used_up_by: Links = Map(),  // Just the rows whose `use_up` is yes.
+  families: Map<Text, Text>,
+}
 
 // Each row is an old number and a new one. Either may be in several rows.
 pub fn Replacements.of(rows: [(Text, Text)]) -> Replacements {
-  var replaced_by = Map<Text, List<Text>>()
+  var replaced_by = Links()
   var families = Map<Text, Text>(), related = graph.UnionFind.new()
   for (old_number, new_number) in rows {
     replaced_by.get_or_insert(old_number, []).push(new_number)
@@ -23,23 +30,42 @@ pub fn Replacements.of(rows: [(Text, Text)]) -> Replacements {
   Replacements { replaced_by, families }
 }
 
-pub fn parse(text: Str) -> Replacements {
-  var sheet = Sheet.open(text, ["old", "new"]), rows = List<(Text, Text)>()
+// Only a plan reads `use_up`. A report ignores it, like any other column.
+pub fn parse(text: Str, is_for_plan: Bool = false) -> Replacements {
+  columns: List<Str> = if is_for_plan { ["old", "new", "use_up"] } else { ["old", "new"] }
+  var sheet = Sheet.open(text, columns), rows = List<(Text, Text)>(), used_up_by = Links()
   if not sheet.has_columns(["old", "new"]) {
     fail Mistake { line: 1, message: "expected the columns old and new" }
   }
 
   while sheet.next() {
-    rows.push((sheet.part_number("old"), sheet.part_number("new")))
+    (old_number, new_number) = (sheet.part_number("old"), sheet.part_number("new"))
+    if says_use_up(sheet) { used_up_by.get_or_insert(old_number, []).push(new_number) }
+    rows.push((old_number, new_number))
   }
 
-  Replacements.of(rows)
+  Replacements { ..Replacements.of(rows), used_up_by }
+}
+
+fn says_use_up(sheet: Sheet) -> Bool {
+  written = sheet.cell("use_up")
+  match written.lower_ascii() {
+    "yes" => true
+    "no" | "" => false
+    else =>
+      fail sheet.mistake("expected yes or no in the column \"use_up\", but found \"{written}\"")
+  }
 }
 
 // The other numbers that replace this one, directly or through a chain of rows, in order.
-pub fn Replacements.successors(self, number: Text) -> List<Text> {
-  if not @replaced_by.has(number) { return [] }
-  reached = graph.reachable([number], earlier => @replaced_by.get(earlier) else List<Text>())
+pub fn Replacements.successors(self, number: Text) -> List<Text> { follow(@replaced_by, number) }
+
+// Those of its successors that `yes` rows alone lead to, in order.
+pub fn Replacements.takers(self, number: Text) -> List<Text> { follow(@used_up_by, number) }
+
+fn follow(links: Links, number: Text) -> List<Text> {
+  if not links.has(number) { return [] }
+  reached = graph.reachable([number], earlier => links.get(earlier) else List<Text>())
   reached.keys().filter(later => later != number).sorted()
 }
 

@@ -16,5 +16,12 @@ test "linked numbers are one family" {
   expect rows.family("G") == "G"
 }
 
+test "takers are reached by yes rows alone, even round a circle" {
+  rows =
+    parse("old,new,Use_Up\nA,C, YES\nA,C,No\nC,B,yes\nB,A,yes\nC,D,\nD,E,yes\n", is_for_plan: true)
+  expect rows.takers("A") == ["B", "C"] and rows.takers("D") == ["E"]
+  expect rows.successors("A") == ["B", "C", "D", "E"]
+}
+
 expect parse("from,to\nA,B\n") fails Mistake { line: 1, .. }
 expect parse("old,new\nA,B\nC,\n") fails Mistake { line: 3, .. }
