@@ -5,6 +5,12 @@ set -eu
 # Each list takes a few seconds at most. The limit is on CPU time, so a busy machine doesn't matter.
 compare() { (ulimit -t 15; "$PROGRAM" old.csv new.csv > out); }
 
+# Plans for 10, with one of every number on hand and one on order.
+plan() {
+  { echo part,on_hand,on_order; awk -F, 'FNR > 1 && !seen[$2]++ { print $2 ",1,1" }' old.csv new.csv; } > stock.csv
+  (ulimit -t 15; "$PROGRAM" old.csv new.csv "$@" --build 10 --stock stock.csv > out)
+}
+
 # 10,000 assemblies in 210,000 lines. The new revision renumbers every assembly, and in each, moves
 # one part up a level and takes one more screw.
 wide() {
@@ -27,6 +33,9 @@ test "$(grep -c '^  renumbered  A\([0-9]*\) is now B\1$' out)" = 9999
 test "$(grep -c '^  moved  *1 MOVER' out)" = 9999
 test "$(grep '^  [^ ]*: ' out)" = '  SCREW: +10000 (40000 -> 50000)'
 test "$(grep -c '^      +1 in ' out)" = 10000
+plan
+test "$(wc -l < out)" -eq 210000
+grep -qx 'P9-0,,1.5,0,1,0.5,0,0,0.5,0,0,' out
 
 # 100,000 levels, with a different part at the bottom.
 deep() {
@@ -41,6 +50,17 @@ deep P > old.csv
 deep Q > new.csv
 compare
 test "$(grep '^  [^ ]*: ' out | tr -d '\n')" = '  P: -3 (3 -> 0)  Q: +3 (0 -> 3)'
+plan
+grep -qx 'A1,,10,0,0,0,0,10,1,0,1,' out
+grep -qx 'Q,,30,0,1,1,28,0,0,0,0,' out
+
+# 100,000 parts that are all used up by the one that replaces them.
+awk 'BEGIN { print "assembly,part,quantity"; for (n = 0; n < 100000; n++) print "TOP,P" n ",1" }' > old.csv
+printf 'assembly,part,quantity\nTOP,Q,20000\n' > new.csv
+awk 'BEGIN { print "old,new,use_up"; for (n = 0; n < 100000; n++) print "P" n ",Q,yes" }' > replaced.csv
+plan replaced.csv
+grep -q '^Q,,200000,100000,1,1,99998,0,0,0,0,1 P0; 1 P1; 1 P10; ' out
+test "$(grep -c '^P[0-9]*,,0,0,0,0,0,0,1,1,0,$' out)" = 100000
 
 # 5,000 variants of one assembly in 100,000 lines, which share 12 parts and differ in their options.
 # The new revision renumbers each, and gives it a label.
