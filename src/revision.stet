@@ -108,10 +108,14 @@ pub fn Revision.is_assembly(self, number: Str) -> Bool { @assemblies.has(number)
 
 // Whether it's a part or a subassembly that the finished product takes some of.
 pub fn Revision.is_component(self, number: Str) -> Bool {
+  claim result == (number != @product and @needs(number) > 0)
+
   number != @product and @totals.get(number) is some(total) and not total.is_zero()
 }
 
 pub fn Revision.is_bought(self, number: Str) -> Bool {
+  claim result == (@buys(number) > 0)
+
   not @is_assembly(number) and @is_component(number)
 }
 
@@ -121,6 +125,8 @@ pub fn Revision.is_built(self, number: Str) -> Bool {
 }
 
 pub fn Revision.components(self) -> List<Text> {
+  claim every number: Text { result.has(number) == @is_component(number) }
+
   @totals.keys().filter(number => @is_component(number))
 }
 

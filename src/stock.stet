@@ -1,6 +1,6 @@
 // What's on hand and on order, as the stock file gives it.
 import ./quantity { Quantity }
-import ./revision { add_quantity }
+import ./revision { add_quantity, amount }
 import ./sheet { Mistake, Sheet }
 import ./units { Mention }
 
@@ -9,6 +9,9 @@ pub type Stock {
   order_totals: Map<Text, Quantity> = Map(),
   pub readonly mentions: List<Mention> = [],
 }
+  claim every number: Text {
+    amount(@hand_totals, number) >= 0 and amount(@order_totals, number) >= 0
+  }
 
 pub fn Stock.new() -> Stock { Stock {} }
 
@@ -43,5 +46,7 @@ pub fn parse(file: Str, text: Str) -> Stock {
 }
 
 fn amount_in(rows: Sheet, column: Str) -> Quantity {
+  claim if succeeds { result.value() >= 0 }
+
   if rows.cell(column).is_empty() { Quantity.whole(0) } else { rows.quantity(column) }
 }
