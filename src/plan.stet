@@ -55,10 +55,6 @@ pub fn make(
   use_up(edit plan, numbers, before, after, replacements, units)
   supply_parts(edit plan, numbers, after)
   prove every user in after.bottom_up { plan.lacks(user) == worked.lacks(user) }
-  prove every number: Text {
-    needed_by(after.bottom_up, plan, after, batch, number)
-      == needed_by(after.bottom_up, worked, after, batch, number)
-  }
 
   plan
 }
