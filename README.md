@@ -1,7 +1,8 @@
 # bomdiff
 
 Compares two revisions of a nested parts list, and separates the parts that only moved between
-subassemblies from real changes in what must be bought.
+subassemblies from real changes in what must be bought. It can also plan what to buy and cancel for a
+batch of the new revision.
 
     stet build    # writes the program to tmp/main
     tmp/main examples/bike-a.csv examples/bike-b.csv examples/replacements.csv
@@ -41,11 +42,55 @@ No longer needed
 Every amount is per finished unit. Under each part are the changes that add up to its net change.
 `(2 x 32 -> 2 x 36)` means that there are two of that assembly, and each took 32 and now takes 36.
 
-The exit code is 0 if there's a report, 1 if a file's contents are refused, 2 for a wrong command
-line or a file that can't be read as UTF-8 text, and 3 if the report couldn't be written.
+The exit code is 0 if there's a report or a plan, 1 if a file's contents are refused, 2 for a wrong
+command line or a file that can't be read as UTF-8 text, and 3 if the output couldn't be written.
+
+## Planning a batch
+`--build N` prints a CSV plan for building N of the new revision, in place of the report. N is a
+whole number from 1 up. Add `--stock FILE` to say what's on hand and on order.
+
+    tmp/main examples/bike-a.csv examples/bike-b.csv examples/replacements.csv \
+      --build 50 --stock examples/stock.csv
+
+There's a row for each part or subassembly that either revision uses. These are some of
+examples/plan.csv:
+
+```
+part,unit,need,from_others,from_stock,from_orders,buy,build,cancel,given,left,note
+BELL,,0,0,0,0,0,0,50,0,12,
+BOLT-M5,,300,0,250,50,0,0,50,0,0,
+GRIP,,0,0,0,0,0,0,100,30,0,
+GRIP-CORK,,100,30,10,0,60,0,0,0,0,30 GRIP
+SPOKE,,3600,0,1200,2000,400,0,0,0,0,
+WHL-100,,0,0,0,0,0,0,0,0,6,
+WHL-200,,100,0,0,0,0,100,0,0,0,
+```
+
+A `need` is met from other numbers' stock on hand (`from_others`, which `note` spells out), then
+from its own stock, and then from its own orders. The rest is to `buy` or `build`, and only the
+subassemblies that are still to be built need their contents. `cancel` is the number's unused
+orders, `given` is its stock that others took, and `left` is its unused stock. `unit` is the first
+that the old list, the new one or the stock gives it. Nothing is rounded.
+
+Stock and orders serve their own number, with two exceptions:
+- **Old subassemblies.** If the old revision builds a number and the new doesn't buy it, its stock
+  and orders are of the old design. They serve only the subassembly that it's paired with, and only
+  if that has the same contents in the same quantities, with each subassembly in it paired and
+  unchanged too. A replaced part or a different unit is a change. A new assembly number isn't, but
+  orders never serve another number. The six WHL-100 above are left, since WHL-200 has more spokes.
+- **Using up.** A part that's no longer needed gives its stock on hand, one for one, to the bought
+  parts that replace it through rows whose `use_up` is `yes`, chains included, unless the two have
+  different units. Givers go in order of their numbers, and each fills its takers in that order too.
+
+A plan has three limits:
+- There are no dates, so an order counts however late it will arrive.
+- All of the stock is taken to be for this batch. An order that another batch or product needs may
+  be shown under `cancel`.
+- Pairing is a guess. A wrong one can leave old subassemblies unused, cancel their orders and buy
+  parts to build them again. The report shows which assemblies were taken to be renumbered.
 
 ## The files
-All three are comma-separated CSV with a header row. Columns are found by name, and others are
+All are comma-separated CSV with a header row. Columns are found by name, and others are
 ignored. A parts list has either of two layouts:
 
 | Columns | Each row |
@@ -81,13 +126,20 @@ Nothing is converted, so `m` and `meter` differ, and the report prints no units.
 may have different units, even a part and its replacement, or a subassembly and its new number.
 
 **Characters that can't be seen** don't make another part. In every part and assembly number, in all
-three files, U+00AD, U+200B, U+200C, U+200D, U+2060 and U+FEFF are dropped, and U+00A0 is read as a
+the files, U+00AD, U+200B, U+200C, U+200D, U+2060 and U+FEFF are dropped, and U+00A0 is read as a
 plain space. The number is then trimmed, and is compared and printed in that form. One that's left
 empty is refused, and so is one with a control character or a direction mark in it. Any other
 difference still makes another part, such as case, a second space, another kind of space or a
 lookalike letter. Nothing is dropped from a unit, a quantity or a heading.
 
 The replacements have the columns `old,new`. A number may be in several rows, and chains are followed.
+A plan also reads an optional `use_up` column: `yes`, `no` or empty (no), in any case. It refuses
+anything else there.
+
+**The stock file** has the columns `part,on_hand`, and optionally `on_order` and `unit`. An empty
+amount is 0, and a number's rows are added. A valid row is ignored if both amounts are 0, or if its
+number isn't in the plan, so a mistyped number gives no warning. The other rows' units join the
+check for two units.
 
 An assembly that contains itself is refused:
 
@@ -95,8 +147,8 @@ An assembly that contains itself is refused:
 
 ## What's proved and what's tested
 The proofs run from the lines that were read out of the files to the accounts that the report is
-printed from. They cover the runs that finish, and rely on the claims of Stet's `big` and `graph`
-libraries.
+printed from, and the rows that a plan is printed from. They cover the runs that finish, and rely on
+the claims of Stet's `big` and `graph` libraries.
 
 **Proved:**
 - Quantities are read, added, subtracted, multiplied and written as digits exactly, at any size
@@ -122,6 +174,13 @@ libraries.
 - A part is no longer needed exactly when it was bought and the new revision uses it nowhere
   (src/comparison.stet).
 - Pairing leaves no assembly out, and uses none twice (src/pairing.stet).
+- Every row of a plan balances exactly, with nothing negative. Its need is what comes from others,
+  from stock and from orders, plus what's still to buy or build. All of its stock is used, given or
+  left, and all of its orders are used or cancelled. What a number gives is exactly what the rows
+  take from it (src/allocation.stet).
+- A plan has a row for just the parts and subassemblies that either revision uses. Each one's need
+  is what goes directly into the N products and the subassemblies that are still to be built. No
+  part is bought while its own stock is left or its own orders are cancelled (src/plan.stet).
 
 **Checked at run time:** each loop is compared with the list before it's shown. The graph library
 finds it, and if it weren't real the program would stop with a panic.
@@ -146,7 +205,13 @@ finds it, and if it weren't real the program would stop with a panic.
 - Which assemblies are paired once they've been edited, and which two a move joins. These are best
   guesses, tested by examples and by making known changes (src/known_changes.tests). A wrong guess
   can show a renumbering, a move or a split that didn't happen, but can't alter a net change.
+- In a plan: reading the stock and `use_up`, which subassemblies are unchanged, whose stock serves
+  whom and in what order, and the printing, which tells `buy` from `build`. Whole plans are compared
+  with a slow model, on random lists (src/plan_model.tests).
+- That a bought part's need, plus what's inside the subassemblies taken from stock or orders, is N
+  times its new total. And that with only parts in stock or on order, moves and renumbering never
+  change what's bought or cancelled (src/plan_model.tests).
 
-Two lists of 100,000 lines usually take a second or two. Pairing is slower when many thousands of
-assemblies are both renumbered and edited, and slowest if they also share subassemblies at every
-level: 10,000 of those, in 100,000 lines, take about a minute.
+Two lists of 100,000 lines usually take a second or two, for a report or a plan. Pairing is slower
+when many thousands of assemblies are both renumbered and edited, and slowest if they also share
+subassemblies at every level: 10,000 of those, in 100,000 lines, take about a minute.

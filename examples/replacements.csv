@@ -1,2 +1,2 @@
-old,new
-GRIP,GRIP-CORK
+old,new,use_up
+GRIP,GRIP-CORK,yes

@@ -22,6 +22,9 @@ examples=$(dirname "$0")/../examples
 cp "$examples/bike-a.csv" old.csv
 expect_exit 0 "$PROGRAM" old.csv "$examples/bike-b.csv" "$examples/replacements.csv"
 diff "$examples/report.txt" out
+expect_exit 0 "$PROGRAM" old.csv "$examples/bike-b.csv" "$examples/replacements.csv" \
+  --build 50 --stock "$examples/stock.csv"
+diff "$examples/plan.csv" out
 
 # A long loop is shown to its end.
 awk 'BEGIN { print "assembly,part,quantity"; for (n = 0; n < 100000; n++) print "A" n ",A" (n + 1) % 100000 ",1" }' > loop.csv
