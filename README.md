@@ -163,7 +163,8 @@ the claims of Stet's `big` and `graph` libraries.
   (src/repeats.stet), and no list in which it found one is compared (src/parts_list.stet).
 - Among the units that were read, a conflict is reported exactly when one number has two, and the
   two that are reported do conflict (src/units.stet). Lists with a conflict aren't compared, and
-  lists with neither a conflict nor such repeats pass both checks (src/parts_list.stet).
+  lists with neither a conflict nor such repeats pass both checks (src/parts_list.stet). The stock's
+  units are among them for just the numbers in the plan.
 - A part has a net change exactly when the two revisions buy different amounts of it. It has just
   one, and its old and new totals are those amounts. So a move alone is never a purchase, and
   neither the pairing of assemblies nor the replacements can alter a net change
