@@ -1,22 +1,19 @@
 # Notes
 
 ## Open questions about the spec
-- **May a part with no unit use up parts whose units differ from each other?** We assume so, since
-  an empty unit agrees with any, and each gives one for one. So 4 g of A and 6 m of B can stand in
-  for 10 of Y. Writing Y's unit anywhere prevents it.
-- **Does the old revision build a subassembly that it only lists with a quantity of 0?** We assume
-  not, since such a line has no effect. So that number's stock serves it in the new revision,
-  whatever contents the old list gave it.
+- **Should faults inside a bought subassembly still refuse the list?** We assume so, since the ticket
+  lifts no check. So rows that are all repeated, or two listings with different contents, are refused
+  there too, though they couldn't alter a total.
 
 ## Rules that must always hold
 1. A part's total per finished unit is exact: quantities are multiplied down every level and added
    over every place, and nothing is rounded.
 2. For every part, the listed changes add up exactly to the new total minus the old.
 3. Moving a part between assemblies never shows as a purchase change unless its total changes.
-4. An assembly that contains itself is refused, with the loop shown, whatever repeated rows or
-   units the lists have.
+4. An assembly that contains itself is refused, with the loop shown, whatever repeated rows, units
+   or marks the lists have, and even inside a bought subassembly.
 5. A part is listed as no longer needed exactly when we bought it before and the new revision uses
-   it nowhere.
+   it nowhere. Being inside a bought subassembly isn't a use.
 6. In the report, renumbering assemblies, or giving a replacements table, never changes what must be
    bought.
 7. Amounts that the files give in different units are never added or compared as the same part.
@@ -31,20 +28,27 @@
     what a plan buys or cancels.
 12. A plan never uses stock or orders of an old design for a subassembly that has changed, and
     orders never serve another number.
+13. A subassembly marked `buy` is never built, and nothing is bought or built on account of what's
+    inside it.
+14. A list without a `make_buy` column gives the same answers as one in which nothing is marked, and
+    as it did before that column was read.
 
 ## Other rules that a user would notice
 Reading:
 - The files are CSV, as README.md describes.
-- A column that's read can't be given twice. Other headings may repeat. A second `unit` in a parts
-  list is a mistake in its header, and so is reported before any loop in it.
+- A column that's read can't be given twice. Other headings may repeat. A second `unit` or
+  `make_buy` in a parts list is a mistake in its header, and so is reported before any loop in it.
+- A `make_buy` cell that isn't `make`, `buy` or empty is a mistake like a bad quantity, so it's also
+  reported before any loop in its list.
 - Once they're cleaned and trimmed, numbers are compared exactly, so `BOLT` and `bolt` are two
   parts. A tab at either end is trimmed, even if an unseen character was beyond it.
-- Repeated rows and units are only checked once all the files have been read, so any other mistake
-  comes first, even one in the stock file. The order is the old list's repeats, the new list's and
-  then the units, and only the first refusal is shown.
+- Repeated rows, numbers marked both ways and units are only checked once all the files have been
+  read, so any other mistake comes first, even one in the stock file. They're checked in that order,
+  each in the old list before the new, and only the first refusal is shown.
 - A quantity of 0 means that the part isn't used there. A negative or empty one is refused.
 - A line with a quantity of 0 can still close a loop, keeps what it names from being a second top
   assembly, and counts when two listings of an assembly are compared. It has no other effect.
+- Only a row's own quantity of 0 makes its mark ignored. A mark on a row below it still holds.
 - A list with several top assemblies is refused, and so is an indented one that gives a subassembly
   different contents in two places.
 - A file with both a `level` and an `assembly` column is read by level. It's refused if a row below
@@ -55,7 +59,9 @@ Reading:
 What's bought:
 - Anything that has no contents of its own in that revision, or only lines with a quantity of 0. So
   a subassembly that's emptied but still used is shown as `now bought`.
-- Assemblies are built, so they have no net change and are never listed as no longer needed.
+- A subassembly that's only inside bought ones isn't in that revision at all. So it's never paired
+  or shown as renumbered, and has no row in a plan unless the other revision uses it.
+- Assemblies that are built have no net change, and are never listed as no longer needed.
 - A replacement has no ratio. The amounts come from the two revisions, so the table can explain a
   change but never alters a number.
 
@@ -105,6 +111,12 @@ Planning a batch:
 - A part that's now built, or a subassembly that's now bought, is a change to whatever holds it. Its
   own stock and orders still serve it.
 - Two numbers' units differ only if both have one. A unit that only the stock file gives counts too.
+- A part with no unit may use up parts whose units differ from each other. So 4 g of A and 6 m of B
+  can stand in for 10 of Y. Writing Y's unit anywhere prevents it.
+- The old revision doesn't build a subassembly that it only lists with a quantity of 0, or inside a
+  bought one. So that number's stock serves it in the new revision, whatever its old contents were.
+- A number that both revisions have only inside bought subassemblies isn't in the plan. So its rows
+  in the stock file are ignored, with their units, and its orders aren't shown under `cancel`.
 - A chain of `yes` rows may pass through any number, even one that's still used. A `no` row doesn't
   undo a `yes` row for the same two numbers.
 - A plan's cells aren't altered for a spreadsheet or a terminal. A number may begin with `=`, and a
