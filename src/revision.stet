@@ -48,8 +48,9 @@ pub Refusal is Shown {
 }
 
 // Lines that repeat a part in one assembly are added together. A line with a quantity of 0 counts
-// in finding a loop and the finished product, and is then left out.
-pub fn Revision.of(lines: [Line]) -> Revision {
+// in finding a loop and the finished product, and is then left out. So is all that's inside the
+// `bought` subassemblies, which leaves them as parts.
+pub fn Revision.of(lines: [Line], bought: Set<Text> = Set()) -> Revision {
   // A list with a loop is refused for that reason, and a loop that's shown is in the list.
   claim every chain: List<Text> {
     if is_loop(lines, chain) { fails Refusal.contains_itself(_) }
@@ -57,9 +58,10 @@ pub fn Revision.of(lines: [Line]) -> Revision {
 
   claim if fails Refusal.contains_itself(chain) { is_loop(lines, chain) }
 
-  // The revision has every quantity that's listed, and no other.
   claim if succeeds { is_only_top(gather(lines), result.product) }
-  claim if succeeds {
+
+  // With nothing marked as bought, the revision has every quantity that's listed, and no other.
+  claim if succeeds and bought.is_empty() {
     every assembly: Text {
       every part: Text {
         held(result.assemblies, assembly, part) == listed(lines, assembly, part)
@@ -79,7 +81,7 @@ pub fn Revision.of(lines: [Line]) -> Revision {
   }
 
   product = find_product(written)
-  assemblies = without_zeros(written, product)
+  assemblies = without_zeros(in_house(written, product, bought), product)
   bottom_up = order.filter(number => assemblies.has(number))
   totals = multiply_down(product, assemblies, bottom_up)
   Revision { product, assemblies, bottom_up, totals }
@@ -159,6 +161,22 @@ fn gather(lines: [Line]) -> Map<Text, Contents> {
   }
 
   assemblies
+}
+
+// The assemblies that can be reached from the product without opening one that's bought. The others
+// are left out altogether, or they'd be paired, and a supplier's renumbering would be reported.
+fn in_house(
+  take written: Map<Text, Contents>,
+  product: Text,
+  bought: Set<Text>,
+) -> Map<Text, Contents> {
+  if bought.is_empty() { return written }
+  reached = graph.reachable([product], outer => {
+    written[outer].keys().filter(number => written.has(number) and not bought.has(number))
+  })
+
+  written.retain((number, _) => reached.has(number))
+  written
 }
 
 // What has nothing left in it is a part that's bought, such as a motor with a drawing listed below.

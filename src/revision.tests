@@ -12,6 +12,27 @@ test "quantities multiply down every level and add up over every place" {
 expect revision_of("TOP: BOLT*2 NUT BOLT*3").total("BOLT").text() == "5"
 expect revision_of("TOP: OPTION*0; OPTION: BOLT*3").total("BOLT").is_zero()
 
+test "a bought subassembly is a part, and what's only inside it is left out" {
+  lines = lines_of("T: MOTOR*2 BOLT; MOTOR: GEARBOX BOLT*6; GEARBOX: GEAR")
+  found = Revision.of(lines, Set.of(["MOTOR"]))
+  expect found.assemblies == revision_of("T: MOTOR*2 BOLT").assemblies
+  expect found.is_bought("MOTOR")
+  expect ["MOTOR", "BOLT", "GEAR"].map(number => found.total(number).text()) == ["2", "1", "0"]
+}
+
+test "a subassembly that's also used outside a bought one is built for those uses" {
+  lines = lines_of("T: MOTOR*2 GEARBOX; MOTOR: GEARBOX; GEARBOX: GEAR*3")
+  found = Revision.of(lines, Set.of(["MOTOR"]))
+  expect found.is_built("GEARBOX") and found.total("GEAR").text() == "3"
+}
+
+test "a loop is refused inside a bought subassembly" {
+  expect Revision.of(
+    lines_of("T: M; M: A; A: B; B: A"),
+    Set.of([each("M", "A")]),
+  ) fails :contains_itself(["A", "B", "A"])
+}
+
 test "a list has exactly one product" {
   expect Revision.of([]) fails :no_parts
   expect revision_of("B: X; A: X") fails :several_products(["A", "B"])
