@@ -1,4 +1,5 @@
 // Reads a revision from a CSV file, in either of the two usual layouts.
+import ./marks { Mark }
 import ./quantity { Quantity }
 import ./repeats
 import ./revision { Contents, Line, Revision }
@@ -57,7 +58,7 @@ fn check_repeats(list: PartsList) {
 
 // `file` is the name that `checked` gives the list in its messages.
 pub fn parse(file: Str, text: Str) -> PartsList {
-  var rows = Sheet.open(text, ["level", "assembly", "part", "quantity", "unit"])
+  var rows = Sheet.open(text, ["level", "assembly", "part", "quantity", "unit", "make_buy"])
 
   // An indented export may name each row's assembly too. It repeats the rows of a shared
   // subassembly, so reading it by assembly would count them twice.
@@ -67,7 +68,7 @@ pub fn parse(file: Str, text: Str) -> PartsList {
 }
 
 fn read_by_assembly(file: Str, edit rows: Sheet) -> PartsList {
-  var lines = List<Line>(), mentions = List<Mention>()
+  var lines = List<Line>(), mentions = List<Mention>(), marked = List<Mark>()
   while rows.next() {
     line = Line {
       assembly: rows.part_number("assembly"),
@@ -76,10 +77,11 @@ fn read_by_assembly(file: Str, edit rows: Sheet) -> PartsList {
     }
 
     if mention_of(file, rows, line) is some(mention) { mentions.push(mention) }
+    if mark_of(rows, line) is some(mark) { marked.push(mark) }
     lines.push(line)
   }
 
-  found = Revision.of(lines)
+  found = Revision.of(lines, marks.bought(marked))
   PartsList { file, mentions, repeated: repeats.find(lines, found.product), revision: found }
 }
 
@@ -90,13 +92,20 @@ fn mention_of(file: Str, rows: Sheet, line: Line) -> Mention? {
   Mention { number: line.part, unit, file, line: rows.line() }
 }
 
+// The mark of the current row, from which `line` was read. On a row of 0 it's checked, but ignored.
+fn mark_of(rows: Sheet, line: Line) -> Mark? {
+  choice = try marks.choice_in(rows)
+  if line.quantity.is_zero() { return none }
+  Mark { number: line.part, choice, line: rows.line() }
+}
+
 // One row of an indented list, with the lines that are directly below it.
 data Listing { number: Text, line_number: Int, lines: List<Line> = [] }
 
 fn read_indented(file: Str, edit rows: Sheet) -> PartsList {
-  var mentions = List<Mention>()
-  listings =
-    read_listings(file, edit rows, edit mentions).filter(listing => not listing.lines.is_empty())
+  var mentions = List<Mention>(), marked = List<Mark>()
+  listings = read_listings(file, edit rows, edit mentions, edit marked)
+    .filter(listing => not listing.lines.is_empty())
 
   // A subassembly that's used in several places may be spelled out in each, but counts once.
   var firsts = Map<Text, Listing>()
@@ -113,7 +122,7 @@ fn read_indented(file: Str, edit rows: Sheet) -> PartsList {
   }
 
   lines = firsts.values().flat_map(listing => listing.lines)
-  PartsList { file, mentions, revision: Revision.of(lines) }
+  PartsList { file, mentions, revision: Revision.of(lines, marks.bought(marked)) }
 }
 
 fn contents_of(listing: Listing) -> Contents {
@@ -125,13 +134,19 @@ fn contents_of(listing: Listing) -> Contents {
   contents
 }
 
-fn read_listings(file: Str, edit rows: Sheet, edit mentions: List<Mention>) -> List<Listing> {
+fn read_listings(
+  file: Str,
+  edit rows: Sheet,
+  edit mentions: List<Mention>,
+  edit marked: List<Mark>,
+) -> List<Listing> {
   if not rows.next() { return [] }
   top_level = level_of(rows)
   if not rows.cell("quantity").is_empty() and rows.quantity() != Quantity.whole(1) {
     fail rows.mistake("the first row is the finished product, so its quantity must be 1 or empty")
   }
 
+  _ = marks.choice_in(rows)  // The product's mark is checked, but ignored.
   var listings: List<Listing> = [
     Listing { number: rows.part_number("part"), line_number: rows.line() },
   ]
@@ -153,6 +168,7 @@ fn read_listings(file: Str, edit rows: Sheet, edit mentions: List<Mention>) -> L
     check_assembly(rows, parent.number)
     line = Line { assembly: parent.number, part, quantity: rows.quantity() }
     if mention_of(file, rows, line) is some(mention) { mentions.push(mention) }
+    if mark_of(rows, line) is some(mark) { marked.push(mark) }
     parent.lines.push(line)
     path.push(listings.size)
     listings.push(Listing { number: part, line_number: rows.line() })

@@ -1,0 +1,24 @@
+// The `make_buy` column, by which a parts list says that a subassembly is bought whole.
+import ./sheet { Sheet }
+
+pub type Choice = make | buy
+
+// What a row says of its part or subassembly. It holds for that number throughout the list.
+pub data Mark { number: Text, choice: Choice, line: Int }
+
+// The current row's choice, or none if its cell is empty.
+pub fn choice_in(rows: Sheet) -> Choice? {
+  written = rows.cell("make_buy")
+  if written.is_empty() { return none }
+  if Choice.from_name(written.lower_ascii()) is some(choice) { return choice }
+  fail rows.mistake("expected make or buy in the column \"make_buy\", but found \"{written}\"")
+}
+
+pub fn bought(marks: [Mark]) -> Set<Text> {
+  var numbers = Set<Text>()
+  for mark in marks {
+    if mark.choice == :buy { numbers.add(mark.number) }
+  }
+
+  numbers
+}
