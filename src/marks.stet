@@ -22,3 +22,29 @@ pub fn bought(marks: [Mark]) -> Set<Text> {
 
   numbers
 }
+
+pub data Conflict { file: Text, first: Mark, second: Mark }
+
+pub Conflict is Shown {
+  fn text(self) -> Text {
+    "{@file}: line {@second.line}: {@second.number} is marked {@second.choice.name}, "
+      + "but {@first.choice.name} on line {@first.line}"
+  }
+}
+
+pub spec fn agree(marks: [Mark]) -> Bool {
+  every a in marks {
+    every b in marks { not clash(a, b) }
+  }
+}
+
+spec fn clash(a: Mark, b: Mark) -> Bool { a.number == b.number and a.choice != b.choice }
+
+// Refuses a list that marks one number both ways.
+pub fn check(file: Str, marks: [Mark]) {
+  var firsts = Map<Text, Size>()
+  for at, mark in marks {
+    first = marks[firsts.get_or_insert(mark.number, at)]
+    if first.choice != mark.choice { fail Conflict { file, first, second: mark } }
+  }
+}

@@ -205,3 +205,26 @@ test "stock of a part that's only inside a bought subassembly is ignored" with s
   expect run_plan(file, file, 1, "part,on_hand,on_order,unit\nP,1,1,ft\n")
     == planned("M,,1,0,0,0,1,0,0,0,0,")
 }
+
+test "a number that's marked both ways is refused, with both lines" with scenarios {
+  expect run_on(rig(), rig("make"), options: each("", "--build 1"))
+    == refused("new.csv: line 4: PUMP is marked buy, but make on line 2")
+  expect run_on(level_file("0,T,, 1,P,1, 1,P,1,buy 1,M,1,buy 2,P,1,MAKE"), rig("make"))
+    == refused("old.csv: line 6: P is marked make, but buy on line 4")
+}
+
+test "marks don't hide a loop, in their own list or in the other" with scenarios {
+  looped = each(
+    assembly_file("T,A,1,buy A,B,1, B,A,1,make"),
+    level_file("0,T,, 1,A,1,buy 2,B,1, 3,A,1,make"),
+  )
+  shown = "assembly A contains itself: A -> B -> A"
+  expect run_on(looped, rig("make")) == refused("old.csv: {shown}")
+  expect run_on(rig("make"), looped) == refused("new.csv: {shown}")
+}
+
+test "marks are checked after repeated rows, and before units" with scenarios {
+  file = "assembly,part,quantity,unit,make_buy\nT,P,1,m,make\nT,P,1,ft,buy\n"
+  expect run_on(file, file_of("T: S; S: P P")).stderr.contains("new.csv: every row of S")
+  expect run_on(file, file) == refused("old.csv: line 3: P is marked buy, but make on line 2")
+}

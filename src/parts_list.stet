@@ -11,6 +11,7 @@ pub type PartsList {
   revision: Revision,
   file: Text,
   mentions: List<Mention>,
+  marked: List<Mark>,
   repeated: List<Text> = [],  // The subassemblies whose rows may be copies.
 }
 
@@ -33,6 +34,8 @@ pub fn checked(
   claim succeeds
     == (old before.repeated.is_empty()
       and old after.repeated.is_empty()
+      and marks.agree(old before.marked)
+      and marks.agree(old after.marked)
       and units.agree(
         old before.mentions
           + old after.mentions
@@ -41,6 +44,8 @@ pub fn checked(
 
   check_repeats(before)
   check_repeats(after)
+  marks.check(before.file, before.marked)
+  marks.check(after.file, after.marked)
   agreed =
     units.check(before.mentions + after.mentions + in_use(stocked, before.revision, after.revision))
   (take before.revision, take after.revision, agreed)
@@ -82,7 +87,13 @@ fn read_by_assembly(file: Str, edit rows: Sheet) -> PartsList {
   }
 
   found = Revision.of(lines, marks.bought(marked))
-  PartsList { file, mentions, repeated: repeats.find(lines, found.product), revision: found }
+  PartsList {
+    file,
+    mentions,
+    marked,
+    repeated: repeats.find(lines, found.product),
+    revision: found,
+  }
 }
 
 // The unit of the current row, from which `line` was read. None of a part is the same in any unit.
@@ -122,7 +133,7 @@ fn read_indented(file: Str, edit rows: Sheet) -> PartsList {
   }
 
   lines = firsts.values().flat_map(listing => listing.lines)
-  PartsList { file, mentions, revision: Revision.of(lines, marks.bought(marked)) }
+  PartsList { file, mentions, revision: Revision.of(lines, marks.bought(marked)), marked }
 }
 
 fn contents_of(listing: Listing) -> Contents {
