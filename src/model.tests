@@ -4,7 +4,7 @@ import ./comparison
 import ./parts_list { revision_in }
 import ./random_lists {
   Line, Revisions, amount_of, assemblies_of, bought, by_assembly, indented, product_of,
-  random_numbering, random_revisions, renumbered, used,
+  random_numbering, random_revisions, renumbered, used, with_marks, without_contents,
 }
 import ./replacements { Replacements }
 import ./report
@@ -147,6 +147,21 @@ test "indented lists give the same report" (seed: u32) {
     old_file = indented(edit rng, product_of(lists.before), lists.before)
     new_file = indented(edit rng, product_of(lists.after), lists.after)
     expect report_from(old_file, new_file, lists.replaced) == report_of(lists)
+  }
+}
+
+test "a number that's marked buy is reported like a part with no contents" (seed: u32) {
+  var rng = random.new(seed)
+  for _ in 0..5 {
+    lists = random_revisions(edit rng)
+    by_level = indented(edit rng, product_of(lists.after), lists.after)
+    (old_file, old_bought) = with_marks(edit rng, by_assembly(lists.before))
+    (new_file, new_bought) = with_marks(edit rng, by_level)
+    before = without_contents(lists.before, old_bought)
+    after = without_contents(lists.after, new_bought)
+    printed = report_from(old_file, new_file, lists.replaced)
+    check_totals(before, after, printed)
+    expect printed == report_of(Revisions { ..lists, before, after })
   }
 }
 

@@ -7,7 +7,7 @@ import ./parts_list { revision_in }
 import ./plan { planned, run_plan }
 import ./random_lists {
   Line, amount_of, assemblies_of, bought, by_assembly, indented, is_assembly, product_of,
-  random_numbering, random_revisions, renumbered, text_of, used, one,
+  random_numbering, random_revisions, renumbered, text_of, used, one, with_marks, without_contents,
 }
 import ./replacements { Replacements }
 
@@ -66,9 +66,13 @@ fn file_of(edit rng: random.Rng, lines: [Line]) -> Text {
 }
 
 fn Case.printed(self, edit rng: random.Rng, new_file: Str) -> Text {
+  @printed_from(file_of(edit rng, @before), new_file)
+}
+
+fn Case.printed_from(self, old_file: Str, new_file: Str) -> Text {
   rows = @links.map(link => "{link.from},{link.to},{link.use_up}")
   table_file = "old,new,use_up\n{rows.join("\n")}"
-  outcome = run_plan(file_of(edit rng, @before), new_file, @count, @stock_file(), table_file)
+  outcome = run_plan(old_file, new_file, @count, @stock_file(), table_file)
   expect outcome.exit_code == 0 and outcome.stderr == ""
   outcome.stdout
 }
@@ -229,12 +233,30 @@ fn Row.cells(self) -> Text {
   "{amounts.map(amount => text_of(amount)).join(",")},{note}"
 }
 
+fn Case.expected(self) -> Text {
+  rows = @modeled().map((number, row) => "{number},{@holding(number).unit},{row.cells()}")
+  planned(rows.join("\n")).stdout
+}
+
 test "the whole plan is the model's" (seed: u32) with scenarios {
   var rng = random.new(seed)
   case = random_case(edit rng)
   new_file = file_of(edit rng, case.after)
-  rows = case.modeled().map((number, row) => "{number},{case.holding(number).unit},{row.cells()}")
-  expect case.printed(edit rng, new_file) == planned(rows.join("\n")).stdout
+  expect case.printed(edit rng, new_file) == case.expected()
+}
+
+test "a number that's marked buy is planned like a part with no contents" (seed: u32)
+    with scenarios {
+  var rng = random.new(seed)
+  var case = random_case(edit rng)
+  (old_plain, new_plain) = (file_of(edit rng, case.before), file_of(edit rng, case.after))
+  (old_file, old_bought) = with_marks(edit rng, old_plain)
+  (new_file, new_bought) = with_marks(edit rng, new_plain)
+  case.before = without_contents(case.before, old_bought)
+  case.after = without_contents(case.after, new_bought)
+  printed = case.printed_from(old_file, new_file)
+  expect printed == case.expected()
+  expect rows_of(printed).all((number, row) => row.build == 0 or not new_bought.has(number))
 }
 
 fn rows_of(printed: Str) -> Map<Text, Row> {

@@ -154,6 +154,40 @@ fn rows_below(
   rows
 }
 
+// Adds a make_buy column to a file in either layout, and returns the numbers that it marks as
+// bought too. A number has the same mark wherever that counts, but many of its cells are empty.
+pub fn with_marks(edit rng: random.Rng, file: Str) -> (Text, Set<Text>) {
+  var rows: List<Text> = ["{file.lines()[0]},make_buy"]
+  var usual = Map<Text, Bool>(), marked_buy = Set<Text>()
+  for row in file.lines()[1..] {
+    [_, number, quantity] = row.split(',').list() else panic("a row has three cells")
+    is_ignored = quantity is "" | "0.000"
+    drawn = rng.below(3) == 0
+    is_buy = if is_ignored { drawn } else { usual.get_or_insert(number, drawn) }
+    cell = if is_buy {
+      ["", "buy", " BUY\t"][rng.below(3)]
+    } else {
+      [" ", "make", "Make"][rng.below(3)]
+    }
+
+    rows.push("{row},{cell}")
+    if is_buy and not is_ignored and cell != "" { marked_buy.add(number) }
+  }
+
+  (rows.join("\n"), marked_buy)
+}
+
+// The list as it would be if engineering had listed nothing inside these numbers.
+pub fn without_contents(lines: [Line], numbers: Set<Text>) -> List<Line> {
+  lines.filter(line => is_opened(lines, numbers, line.assembly))
+}
+
+fn is_opened(lines: [Line], closed: Set<Text>, number: Str) -> Bool {
+  if is_top(lines, number) { return true }
+  not closed.has(number)
+    and lines.any(line => line.part == number and is_opened(lines, closed, line.assembly))
+}
+
 fn Line.written(self) -> Text { "{@thousandths / 1000}.{(@thousandths % 1000).zero_pad(3)}" }
 
 pub fn assemblies_of(lines: [Line]) -> List<Text> {
