@@ -11,6 +11,14 @@ plan() {
   (ulimit -t 15; "$PROGRAM" old.csv new.csv "$@" --build 10 --stock stock.csv > out)
 }
 
+# Marks the numbers that match a pattern as bought in both lists, and the rest as made.
+buy() {
+  for file in old.csv new.csv; do
+    awk -F, -v bought="$1" '{ print $0 "," (NR == 1 ? "make_buy" : $2 ~ bought ? "buy" : "make") }' "$file" > marked.csv
+    mv marked.csv "$file"
+  done
+}
+
 # 10,000 assemblies in 210,000 lines. The new revision renumbers every assembly, and in each, moves
 # one part up a level and takes one more screw.
 wide() {
@@ -37,6 +45,16 @@ plan
 test "$(wc -l < out)" -eq 210000
 grep -qx 'P9-0,,1.5,0,1,0.5,0,0,0.5,0,0,' out
 
+# Every row is marked. Assembly 2 is bought, and has 1,807 others inside it.
+buy '^[AB]2$|^P'
+compare
+test "$(grep -c '^  renumbered  ' out)" = 8191
+grep -qxF '  B2: +1 (0 -> 1)' out
+grep -qxF '  SCREW: +8192 (32768 -> 40960)' out
+plan
+grep -qx 'B2,,10,0,1,1,8,0,0,0,0,' out
+test "$(grep -c '^P17-' out)" = 0
+
 # 100,000 levels, with a different part at the bottom.
 deep() {
   awk -v last="$1" 'BEGIN {
@@ -53,6 +71,13 @@ test "$(grep '^  [^ ]*: ' out | tr -d '\n')" = '  P: -3 (3 -> 0)  Q: +3 (0 -> 3)
 plan
 grep -qx 'A1,,10,0,0,0,0,10,1,0,1,' out
 grep -qx 'Q,,30,0,1,1,28,0,0,0,0,' out
+
+# The lower half is bought, so the change is the supplier's.
+buy '^A50000$'
+compare
+test "$(grep -cxF '  (none)' out)" = 3
+plan
+test "$(wc -l < out)" -eq 50001
 
 # 100,000 parts that are all used up by the one that replaces them.
 awk 'BEGIN { print "assembly,part,quantity"; for (n = 0; n < 100000; n++) print "TOP,P" n ",1" }' > old.csv
