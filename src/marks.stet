@@ -15,6 +15,10 @@ pub fn choice_in(rows: Sheet) -> Choice? {
 }
 
 pub fn bought(marks: [Mark]) -> Set<Text> {
+  claim every number: Text {
+    result.has(number) == marks.any(mark => mark.number == number and mark.choice == :buy)
+  }
+
   var numbers = Set<Text>()
   for mark in marks {
     if mark.choice == :buy { numbers.add(mark.number) }
@@ -42,8 +46,18 @@ spec fn clash(a: Mark, b: Mark) -> Bool { a.number == b.number and a.choice != b
 
 // Refuses a list that marks one number both ways.
 pub fn check(file: Str, marks: [Mark]) {
+  claim succeeds == agree(marks)
+  claim if fails Conflict { first, second, .. } {
+    marks.has(first) and marks.has(second) and clash(first, second)
+  }
+
   var firsts = Map<Text, Size>()
   for at, mark in marks {
+    invariant every number, first in firsts { first < at and marks[first].number == number }
+    invariant every done in marks[..at] {
+      firsts.get(done.number) is some(first) and not clash(marks[first], done)
+    }
+
     first = marks[firsts.get_or_insert(mark.number, at)]
     if first.choice != mark.choice { fail Conflict { file, first, second: mark } }
   }
