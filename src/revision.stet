@@ -69,6 +69,25 @@ pub fn Revision.of(lines: [Line], bought: Set<Text> = Set()) -> Revision {
     }
   }
 
+  // What's bought isn't an assembly, so it's never built, and no total counts its contents.
+  claim if succeeds {
+    every number in bought {
+      number == result.product or not result.assemblies.has(number)
+    }
+  }
+
+  // No quantity is made up, and whatever else a finished unit needs has all that's listed for it.
+  claim if succeeds {
+    every assembly: Text {
+      if result.assemblies.has(assembly)
+          or (result.needs(assembly) > 0 and not bought.has(assembly)) {
+        every part: Text {
+          held(result.assemblies, assembly, part) == listed(lines, assembly, part)
+        }
+      }
+    }
+  }
+
   // Any list with one finished product and no loop is accepted.
   claim every product: Text {
     if is_only_top(gather(lines), product) { succeeds or fails Refusal.contains_itself(_) }
@@ -81,9 +100,27 @@ pub fn Revision.of(lines: [Line], bought: Set<Text> = Set()) -> Revision {
   }
 
   product = find_product(written)
-  assemblies = without_zeros(in_house(written, product, bought), product)
+  spec whole = written
+  ours = in_house(written, product, bought)
+  assemblies = without_zeros(ours, product)
   bottom_up = order.filter(number => assemblies.has(number))
   totals = multiply_down(product, assemblies, bottom_up)
+  prove every number: Text {
+    if amount(totals, number) > 0 and whole.has(number) and not bought.has(number) {
+      ours.has(number)
+    }
+  } by {
+    unheld_is_not_taken(bottom_up, assemblies, totals, number)
+  }
+
+  prove every assembly: Text {
+    if ours.has(assembly) or not whole.has(assembly) {
+      every part: Text {
+        held(assemblies, assembly, part) == held(whole, assembly, part)
+      }
+    }
+  }
+
   Revision { product, assemblies, bottom_up, totals }
 }
 
@@ -170,12 +207,51 @@ fn in_house(
   product: Text,
   bought: Set<Text>,
 ) -> Map<Text, Contents> {
+  proved require written.has(product)
+  claim if bought.is_empty() { identical(result, old written) }
+  claim result.has(product)
+  claim every number, contents in result {
+    (old written).has(number)
+      and identical(contents, (old written)[number])
+      and (number == product or not bought.has(number))
+  }
+
+  claim every outer: Text {
+    every inner: Text {
+      if holds(result, outer, inner) and (old written).has(inner) {
+        result.has(inner) or bought.has(inner)
+      }
+    }
+  }
+
   if bought.is_empty() { return written }
   reached = graph.reachable([product], outer => {
     written[outer].keys().filter(number => written.has(number) and not bought.has(number))
   })
 
+  prove every number in reached.keys() { number == product or not bought.has(number) }
+  prove every number in reached { number == product or not bought.has(number) }
+  prove every outer in reached.keys() {
+    every inner: Text {
+      if holds(written, outer, inner) and written.has(inner) and not bought.has(inner) {
+        reached.has(inner)
+      }
+    }
+  }
+
   written.retain((number, _) => reached.has(number))
+  prove every number: Text {
+    written.has(number) == ((old written).has(number) and reached.has(number))
+  }
+
+  prove every outer: Text {
+    every inner: Text {
+      if holds(written, outer, inner) {
+        holds(old written, outer, inner) and reached.keys().has(outer)
+      }
+    }
+  }
+
   written
 }
 

@@ -23,6 +23,17 @@ proof fn descends(assemblies: Map<Text, Contents>, order: [Text], chain: [Text],
   if steps > 1 { descends(assemblies, order, chain, steps - 1) }
 }
 
+// A part is only taken if some assembly holds it.
+proof fn unheld_is_not_taken(
+  users: [Text],
+  assemblies: Map<Text, Contents>,
+  totals: Map<Text, Quantity>,
+  part: Text,
+) {
+  claim taken_by(users, assemblies, totals, part) == 0
+    or any user in users { held(assemblies, user, part) != 0 }
+}
+
 // A list of n items that has each of n numbers has none of them twice.
 proof fn has_no_repeats(order: [u32]) {
   require order.size <= 1 << 32, every n in 0..order.size { order.has(u32(n)) }
