@@ -229,7 +229,6 @@ fn in_house(
     written[outer].keys().filter(number => written.has(number) and not bought.has(number))
   })
 
-  prove every number in reached.keys() { number == product or not bought.has(number) }
   prove every number in reached { number == product or not bought.has(number) }
   prove every outer in reached.keys() {
     every inner: Text {
