@@ -113,7 +113,14 @@ fn Side.free(self) -> List<Text> {
     result.count(each => each == number) == Int(@is_free(number))
   }
 
-  @shapes.keys().filter(number => @is_free(number)).sorted()
+  numbers = @shapes.keys().filter(number => @is_free(number))
+  prove every number: Text { numbers.has(number) == @is_free(number) }
+  prove numbers.all_distinct(number => number)
+  prove every number: Text {
+    numbers.count(each => each == number) == Int(numbers.has(number))
+  }
+
+  numbers.sorted()
 }
 
 fn Side.free_inside(self, assembly: Str) -> List<Text> {
