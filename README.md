@@ -125,6 +125,34 @@ a missing column agrees with any unit, so a change of unit is missed unless both
 Nothing is converted, so `m` and `meter` differ, and the report prints no units. Different numbers
 may have different units, even a part and its replacement, or a subassembly and its new number.
 
+**Subassemblies that are bought whole** are marked in an optional `make_buy` column, in either
+layout. A cell marks that row's part or subassembly, and is `make`, `buy` or empty, trimmed and in
+any case. Anything else is refused, on any row.
+
+```
+level,part,quantity,make_buy
+0,CONVEYOR,1,
+1,MOTOR,2,buy
+2,STATOR,1,
+2,BOLT,6,
+1,BOLT,4,
+```
+
+This conveyor takes 2 motors, 4 bolts and no stators. A number that's marked `buy` is a part with no
+contents, to both the report and the plan. So it can be replaced, used up, `now bought` or
+`now built`, and a part that's left only inside it is no longer needed. `make` changes nothing else,
+so a number with no contents is still bought.
+
+A mark holds for its number throughout that list, and an empty cell agrees with either mark. Marks
+are ignored on rows with a quantity of 0, and on the finished product's row. The two revisions may
+mark a number differently, but one list can't mark it both ways:
+
+    bomdiff: new.csv: line 4: PUMP is marked buy, but make on line 2
+
+The column has a limit: **a change inside a bought subassembly isn't reported,** at any depth, and
+its stock and orders still serve it. For such a change to show, give the subassembly a new number.
+The rows inside it are still checked like any others, for loops, repeats, marks and units.
+
 **Characters that can't be seen** don't make another part. In every part and assembly number, in all
 the files, U+00AD, U+200B, U+200C, U+200D, U+2060 and U+FEFF are dropped, and U+00A0 is read as a
 plain space. The number is then trimmed, and is compared and printed in that form. One that's left
@@ -155,16 +183,21 @@ the claims of Stet's `big` and `graph` libraries.
   (src/quantity.stet).
 - A total is what every assembly holds times that assembly's own total, with one of the finished
   product, and repeated lines are added together (src/revision.stet).
-- Apart from the finished product, a thing counts as bought exactly when nothing goes into it. Lines
-  with a quantity of 0 don't count (src/revision.stet).
+- A thing that the finished product takes counts as bought exactly when it's marked `buy` or nothing
+  goes into it. Lines with a quantity of 0 don't count. What's marked `buy` holds nothing, so its
+  contents add to no total or need, and every other subassembly that's needed holds just what's
+  listed for it (src/revision.stet).
+- Among the marks that were read from a list, the numbers taken as bought are just those marked
+  `buy`. A conflict is reported exactly when one number is marked both ways, and the two marks that
+  are reported do conflict (src/marks.stet). Such a list isn't compared (src/parts_list.stet).
 - Lines that form a loop are never accepted, or refused for any other reason. Lines with no loop and
   one finished product always make a revision (src/revision.stet).
 - The test for repeated rows finds exactly the subassemblies that its rule describes
   (src/repeats.stet), and no list in which it found one is compared (src/parts_list.stet).
 - Among the units that were read, a conflict is reported exactly when one number has two, and the
   two that are reported do conflict (src/units.stet). Lists with a conflict aren't compared, and
-  lists with neither a conflict nor such repeats pass both checks (src/parts_list.stet). The stock's
-  units are among them for just the numbers in the plan.
+  lists with no such repeats and no conflict of marks or units pass all three checks
+  (src/parts_list.stet). The stock's units are among them for just the numbers in the plan.
 - A part has a net change exactly when the two revisions buy different amounts of it. It has just
   one, and its old and new totals are those amounts. So a move alone is never a purchase, and
   neither the pairing of assemblies nor the replacements can alter a net change
@@ -194,6 +227,10 @@ finds it, and if it weren't real the program would stop with a panic.
   with their rows repeated for each use, are refused or give the true report (src/repeats.tests).
 - Reading the units from the right rows, and that units which agree never alter the report. Both
   are compared with a slow model, on random lists in both layouts (src/units.tests).
+- Reading the marks from the right rows, and giving them to the revision. Random marked lists, in
+  both layouts, give the report and the plan that they would with nothing listed inside what's
+  bought (src/model.tests, src/plan_model.tests). Which cells are refused is tested by examples
+  (src/marks.tests).
 - That those unseen characters never change the result, wherever they're put in the numbers of
   random files (src/sheet.tests).
 - That a row's figures belong to the assembly that it names, the counts of subassemblies in the
