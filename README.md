@@ -174,78 +174,85 @@ An assembly that contains itself is refused:
     bomdiff: loop.csv: assembly AXLE contains itself: AXLE -> HUB -> AXLE
 
 ## What's proved and what's tested
-The proofs run from the lines that were read out of the files to the accounts that the report is
-printed from, and the rows that a plan is printed from. They cover the runs that finish, and rely on
-the claims of Stet's `big` and `graph` libraries.
+The proofs cover the arithmetic and the checks. **Reading the files, guessing which assemblies are
+the same, and printing are only tested,** and so is passing each step's answer on to the next. So
+each rule below is about the rows, marks, units and stock as they were read, and the figures before
+they're printed. The proofs cover the runs that finish, and rely on the claims of Stet's `big` and
+`graph` libraries.
 
-**Proved:**
-- Quantities are read, added, subtracted, multiplied and written as digits exactly, at any size
+**Proved of a parts list:**
+- Quantities are read from digits, added, subtracted, multiplied and written exactly, at any size
   (src/quantity.stet).
-- A total is what every assembly holds times that assembly's own total, with one of the finished
-  product, and repeated lines are added together (src/revision.stet).
-- A thing that the finished product takes counts as bought exactly when it's marked `buy` or nothing
-  goes into it. Lines with a quantity of 0 don't count. What's marked `buy` holds nothing, so its
-  contents add to no total or need, and every other subassembly that's needed holds just what's
-  listed for it (src/revision.stet).
-- Among the marks that were read from a list, the numbers taken as bought are just those marked
-  `buy`. A conflict is reported exactly when one number is marked both ways, and the two marks that
-  are reported do conflict (src/marks.stet). Such a list isn't compared (src/parts_list.stet).
-- Lines that form a loop are never accepted, or refused for any other reason. Lines with no loop and
-  one finished product always make a revision (src/revision.stet).
-- The test for repeated rows finds exactly the subassemblies that its rule describes
-  (src/repeats.stet), and no list in which it found one is compared (src/parts_list.stet).
-- Among the units that were read, a conflict is reported exactly when one number has two, and the
-  two that are reported do conflict (src/units.stet). Lists with a conflict aren't compared, and
-  lists with no such repeats and no conflict of marks or units pass all three checks
-  (src/parts_list.stet). The stock's units are among them for just the numbers in the plan.
+- A part's total is multiplied down every level from one finished product, and added over every
+  place that uses it. Repeated rows are added together (src/revision.stet).
+- Whatever the product needs is bought exactly when it's marked `buy` or has no contents. Rows with
+  a quantity of 0 aren't contents (src/revision.stet).
+- A subassembly that's marked `buy` needs no parts. Every other one that's needed takes just what's
+  listed for it, even if that's only listed inside a bought one (src/revision.stet).
+- A list with a loop is refused. The loop is the reason that's given, unless a mistake was found
+  while reading (src/revision.stet).
+- Two lists that each have one finished product and no loop are accepted, unless they have one of
+  three faults. With any of these, they're always refused (src/revision.stet, src/parts_list.stet):
+  - A subassembly in which every row is repeated, by the rule above. All of them are found, and no
+    others (src/repeats.stet).
+  - A number that one list marks both ways. The two marks that are reported do conflict
+    (src/marks.stet).
+  - A number with two units, counting the stock's for the numbers in the plan. The two units that
+    are reported do conflict (src/units.stet).
+
+**Proved of a report:**
 - A part has a net change exactly when the two revisions buy different amounts of it. It has just
-  one, and its old and new totals are those amounts. So a move alone is never a purchase, and
-  neither the pairing of assemblies nor the replacements can alter a net change
-  (src/comparison.stet).
+  one, from the old amount to the new. So a move alone is never a purchase, and neither the pairing
+  of assemblies nor the replacements can alter a net change (src/comparison.stet).
 - A part's changes add up exactly to its new total minus its old, and all go the same way. In each
-  of its rows, the moves and the changes account for the whole difference, and a move always goes
-  from a row that lost to one that gained (src/account.stet).
-- A part is no longer needed exactly when it was bought and the new revision uses it nowhere
-  (src/comparison.stet).
-- Pairing leaves no assembly out, and uses none twice (src/pairing.stet).
-- Every row of a plan balances exactly, with nothing negative. Its need is what comes from others,
-  from stock and from orders, plus what's still to buy or build. All of its stock is used, given or
-  left, and all of its orders are used or cancelled. What a number gives is exactly what the rows
-  take from it (src/allocation.stet).
-- A plan has a row for just the parts and subassemblies that either revision uses. Each one's need
-  is what goes directly into the N products and the subassemblies that are still to be built. No
-  part is bought while its own stock is left or its own orders are cancelled (src/plan.stet).
+  assembly, its moves and changes explain the whole difference. A move always goes from an assembly
+  that needs less of it to one that needs more (src/account.stet).
+- A part is no longer needed exactly when it was bought and the new revision uses it nowhere. Being
+  inside a bought subassembly isn't a use (src/comparison.stet).
+- Every assembly is either paired once or left unpaired, and none is lost (src/pairing.stet).
 
-**Checked at run time:** each loop is compared with the list before it's shown. The graph library
-finds it, and if it weren't real the program would stop with a panic.
+**Proved of a plan:**
+- Every row balances exactly, with nothing negative. Its need is what comes from others, from stock
+  and from orders, plus what's still to buy or build. All of its stock is used, given or left, and
+  all of its orders are used or cancelled. What it gives is exactly what other rows take from it
+  (src/allocation.stet).
+- There's a row for just the parts and subassemblies that either revision uses. Each one's need is
+  what goes directly into the N products and the subassemblies that are still to be built
+  (src/plan.stet).
+- No part is bought while its own stock is left or its own orders are cancelled (src/plan.stet).
+  This doesn't cover subassemblies that are built: which of their stock is used is only tested.
 
-**Only tested:**
-- Turning a CSV file into lines. Random lists give the same report in both layouts and in any order,
-  whatever other columns they have, and a loop in either layout is shown correctly. Mistakes in a
-  file are tested by examples.
-- That the test for repeated rows is given every row of a list by assembly. Random lists, written
-  with their rows repeated for each use, are refused or give the true report (src/repeats.tests).
-- Reading the units from the right rows, and that units which agree never alter the report. Both
-  are compared with a slow model, on random lists in both layouts (src/units.tests).
-- Reading the marks from the right rows, and giving them to the revision. Random marked lists, in
-  both layouts, give the report and the plan that they would with nothing listed inside what's
-  bought (src/model.tests, src/plan_model.tests). Which cells are refused is tested by examples
-  (src/marks.tests).
-- That those unseen characters never change the result, wherever they're put in the numbers of
-  random files (src/sheet.tests).
-- That a row's figures belong to the assembly that it names, the counts of subassemblies in the
-  report, splits, merges, substitutions, and all of the printing. Every line of the report is
-  compared with a slow model, on random lists with quantities down to a thousandth
+**Checked at run time:** each loop is compared with the list before it's shown. If it weren't real,
+the program would stop with a panic.
+
+**Only tested.** A "model" here is a slow, separate version of the rules, which is compared with the
+program on random lists.
+- Reading a CSV file. Random lists give the same report in both layouts and in any order, whatever
+  other columns they have, and a loop in either layout is shown correctly. Mistakes in a file are
+  tested by examples.
+- That the check for repeated rows sees every row of a list by assembly. Random lists, written with
+  their rows repeated for each use, are refused or give the true report (src/repeats.tests).
+- Reading the units from the right rows, and that units which agree never alter the report, against
+  a model (src/units.tests).
+- Reading the marks from the right rows. Random marked lists give the same report and plan as if the
+  numbers marked `buy` had no contents (src/model.tests, src/plan_model.tests). Which cells are
+  refused is tested by examples (src/marks.tests).
+- That the characters that can't be seen never change the result, wherever they're put in a number
+  (src/sheet.tests).
+- That the report names the right assembly for each figure, and its counts of subassemblies, splits,
+  merges and substitutions. Every printed line is compared with a model
   (src/structure_model.tests).
-- That renumbering assemblies never shows as a purchase, and is reported as nothing but a
-  renumbering if their contents tell them apart. Where old numbers are reused, a part and its
-  replacement don't tell them apart.
-- Which assemblies are paired once they've been edited, and which two a move joins. These are best
-  guesses, tested by examples and by making known changes (src/known_changes.tests). A wrong guess
-  can show a renumbering, a move or a split that didn't happen, but can't alter a net change.
-- In a plan: reading the stock and `use_up`, which subassemblies are unchanged, whose stock serves
-  whom and in what order, and the printing, which tells `buy` from `build`. Whole plans are compared
-  with a slow model, on random lists (src/plan_model.tests).
+- That renumbering assemblies never shows as a purchase, and shows as nothing but a renumbering if
+  their contents tell them apart. Where old numbers are reused, a part and its replacement don't
+  tell them apart.
+- Which assemblies are paired, and which two a move joins. These are best guesses, tested by
+  examples and by making known changes (src/known_changes.tests). A wrong guess can show a
+  renumbering, a move or a split that didn't happen. It can't alter a net change, but it can alter
+  what a plan buys and cancels.
+- The rest of a plan, against a model (src/plan_model.tests): reading the stock and `use_up`, whose
+  stock serves whom and in what order, and whether an amount is printed under `buy` or `build`. That
+  includes the rules that an old design never serves a changed subassembly, and that stock isn't
+  used up in another unit.
 - That a bought part's need, plus what's inside the subassemblies taken from stock or orders, is N
   times its new total. And that with only parts in stock or on order, moves and renumbering never
   change what's bought or cancelled (src/plan_model.tests).
