@@ -89,3 +89,25 @@ test "a new unit changes a renumbered subassembly, and the one that it's in" wit
   expect run_plan(before, after, 10, stocked) == planned(same.replace("M", ""))
   expect run_plan(before, after, 10, "{stocked}ft") == planned(changed)
 }
+
+test "left doors don't serve as right ones if the table says no" with scenarios {
+  before = "CAB: FRONT DRAWER-1*2; FRONT: DOOR-LEFT FRAME KNOB; DOOR-LEFT: PANEL HINGE*2; "
+    + "DRAWER-1: BOX RAIL*2"
+  after = before.replace("LEFT", "RIGHT").replace("DRAWER-1", "DRAWER-2")
+  replaced = "old,new,use_up\nDOOR-LEFT,DOOR-RIGHT,no\nDRAWER-1,DRAWER-2,\n"
+  stocked = "part,on_hand,on_order\nDOOR-LEFT,10,\nFRONT,3,2\nDRAWER-1,5,\n"
+  expected = """
+    BOX,,15,0,0,0,15,0,0,0,0,
+    DOOR-LEFT,,0,0,0,0,0,0,0,0,10,
+    DOOR-RIGHT,,10,0,0,0,0,10,0,0,0,
+    DRAWER-1,,0,0,0,0,0,0,0,5,0,
+    DRAWER-2,,20,5,0,0,0,15,0,0,0,5 DRAWER-1
+    FRAME,,10,0,0,0,10,0,0,0,0,
+    FRONT,,10,0,0,0,0,10,2,0,3,
+    HINGE,,20,0,0,0,20,0,0,0,0,
+    KNOB,,10,0,0,0,10,0,0,0,0,
+    PANEL,,10,0,0,0,10,0,0,0,0,
+    RAIL,,30,0,0,0,30,0,0,0,0,
+    """
+  expect run_plan(file_of(before), file_of(after), 10, stocked, replaced) == planned(expected)
+}
