@@ -47,6 +47,11 @@ pub fn make(
   // Nobody is told to buy a part while its stock is left over or its orders are cancelled.
   claim every number: Text { not (after.is_bought(number) and result.wastes(number)) }
 
+  // No stock serves a subassembly against the table's no.
+  claim before Allocation.give(_, giver, taker) {
+    not (after.is_assembly(taker) and replacements.forbids(giver, taker))
+  }
+
   numbers = sorted_union(before.components(), after.components())
   places = pairing.pair_assemblies(before, after, replacements)
   var plan = Allocation.of(numbers, stock)

@@ -29,9 +29,12 @@ fn random_case(edit rng: random.Rng) -> Case {
   if rng.below(2) == 0 {
     pairs: List<(Text, Text)> = [("P", "Y"), ("Q", "Z")]
     swaps = Map.of_pairs(pairs.filter(_ => rng.below(3) > 0))
-    lists.after =
-      renumbered(renumbered(lists.before, swaps), random_numbering(edit rng, lists.before))
+    numbering = random_numbering(edit rng, lists.before)
+    lists.after = renumbered(renumbered(lists.before, swaps), numbering)
     lists.replaced.extend([("P", "Y"), ("Q", "Z"), ("Q", "P"), ("Y", "Z")])
+    for old_number, new_number in numbering {
+      for _ in 0..rng.below(3) { lists.replaced.push((old_number, new_number)) }
+    }
   }
 
   numbers = Set.of((lists.before + lists.after).flat_map(line => [line.assembly, line.part])).keys()
@@ -49,7 +52,7 @@ fn random_case(edit rng: random.Rng) -> Case {
   links = lists.replaced.map(row => Link {
     from: row.0,
     to: row.1,
-    use_up: ["yes", "YES", "Yes", "no", ""][rng.below(5)],
+    use_up: ["yes", "YES", "Yes", "no", "No", ""][rng.below(6)],
   })
 
   Case { before: lists.before, after: lists.after, links, stock, count: 1 + rng.below(12) }
@@ -112,6 +115,13 @@ fn contents_of(lines: [Line], assembly: Str) -> Map<Text, Int> {
   contents
 }
 
+fn Case.says_no(self, from: Text, to: Text) -> Bool {
+  cells = @links
+    .filter(link => link.from == from and link.to == to)
+    .map(link => link.use_up.upper_ascii())
+  from != to and cells.has("NO") and not cells.has("YES")
+}
+
 // The new number of the very same thing, if the new revision has it.
 fn Case.same_as(self, places: [Place], number: Text) -> Text? {
   if not is_assembly(@before, number) {
@@ -119,6 +129,7 @@ fn Case.same_as(self, places: [Place], number: Text) -> Text? {
   }
 
   partner = try (try places.first_where(place => place.before == number)).after
+  if @says_no(number, partner) { return none }
   var expected = Map<Text, Int>()
   for part, thousandths in contents_of(@before, number) {
     expected[try @same_as(places, part)] = thousandths

@@ -7,7 +7,8 @@ type Links = Map<Text, List<Text>>
 
 pub type Replacements {
   replaced_by: Links,
-  used_up_by: Links = Map(),  // Just the rows whose `use_up` is yes.
+  used_up_by: Links = Map(),           // Just the rows whose `use_up` is yes.
+  refused: Set<(Text, Text)> = Set(),  // The rows whose `use_up` is written as no.
   families: Map<Text, Text>,
 }
 
@@ -33,25 +34,34 @@ pub fn Replacements.of(rows: [(Text, Text)]) -> Replacements {
 // Only a plan reads `use_up`. A report ignores it, like any other column.
 pub fn parse(text: Str, is_for_plan: Bool = false) -> Replacements {
   columns: List<Str> = if is_for_plan { ["old", "new", "use_up"] } else { ["old", "new"] }
-  var sheet = Sheet.open(text, columns), rows = List<(Text, Text)>(), used_up_by = Links()
+  var sheet = Sheet.open(text, columns), rows = List<(Text, Text)>()
+  var used_up_by = Links(), refused = Set<(Text, Text)>()
   if not sheet.has_columns(["old", "new"]) {
     fail Mistake { line: 1, message: "expected the columns old and new" }
   }
 
   while sheet.next() {
     (old_number, new_number) = (sheet.part_number("old"), sheet.part_number("new"))
-    if says_use_up(sheet) { used_up_by.get_or_insert(old_number, []).push(new_number) }
+    match use_up_in(sheet) {
+      :yes => used_up_by.get_or_insert(old_number, []).push(new_number)
+      :no => refused.add((old_number, new_number))
+      :empty => {}
+    }
+
     rows.push((old_number, new_number))
   }
 
-  Replacements { ..Replacements.of(rows), used_up_by }
+  Replacements { ..Replacements.of(rows), used_up_by, refused }
 }
 
-fn says_use_up(sheet: Sheet) -> Bool {
+type UseUp = yes | no | empty
+
+fn use_up_in(sheet: Sheet) -> UseUp {
   written = sheet.cell("use_up")
   match written.lower_ascii() {
-    "yes" => true
-    "no" | "" => false
+    "yes" => :yes
+    "no" => :no
+    "" => :empty
     else =>
       fail sheet.mistake("expected yes or no in the column \"use_up\", but found \"{written}\"")
   }
@@ -62,6 +72,13 @@ pub fn Replacements.successors(self, number: Text) -> List<Text> { follow(@repla
 
 // Those of its successors that `yes` rows alone lead to, in order.
 pub fn Replacements.takers(self, number: Text) -> List<Text> { follow(@used_up_by, number) }
+
+// Whether a row straight from one number to another says no, and no such row says yes.
+pub fn Replacements.forbids(self, old_number: Text, new_number: Text) -> Bool {
+  old_number != new_number
+    and @refused.has((old_number, new_number))
+    and not (@used_up_by.get(old_number) is some(takers) and takers.has(new_number))
+}
 
 fn follow(links: Links, number: Text) -> List<Text> {
   if not links.has(number) { return [] }

@@ -23,5 +23,13 @@ test "takers are reached by yes rows alone, even round a circle" {
   expect rows.successors("A") == ["B", "C", "D", "E"]
 }
 
+test "only a written no forbids, for just its two numbers, unless a yes row has the same two" {
+  rows = "A,B, NO\nB,A,yes\nB,C,no\nA,M,yes\nM,B,yes\nC,D,\nD,D,no\nE,F,no\nE,F,yes\nE,F,no\n"
+  parsed = parse("old,new,use_up\n{rows}", is_for_plan: true)
+  numbers: List<Text> = ["A", "B", "C", "D", "E", "F", "M"]
+  (from, to) = (each(numbers), each(numbers))
+  expect parsed.forbids(from, to) == ("{from}>{to}" is "A>B" | "B>C")
+}
+
 expect parse("from,to\nA,B\n") fails Mistake { line: 1, .. }
 expect parse("old,new\nA,B\nC,\n") fails Mistake { line: 3, .. }
