@@ -32,6 +32,7 @@
     inside it.
 14. A list without a `make_buy` column gives the same answers as one in which nothing is marked, and
     as it did before that column was read.
+15. Stock never serves a subassembly's new number against a written `no` that no `yes` overrides.
 
 ## Other rules that a user would notice
 Reading:
@@ -119,5 +120,8 @@ Planning a batch:
   in the stock file are ignored, with their units, and its orders aren't shown under `cancel`.
 - A chain of `yes` rows may pass through any number, even one that's still used. A `no` row doesn't
   undo a `yes` row for the same two numbers.
+- For a subassembly that's built, only a `yes` row with the same old and new number overrides a `no`.
+  One in the other direction doesn't, and nor does a chain. One that's marked `buy` is a part, so a
+  chain of `yes` rows still uses it up.
 - A plan's cells aren't altered for a spreadsheet or a terminal. A number may begin with `=`, and a
   unit is only trimmed.

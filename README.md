@@ -78,16 +78,21 @@ Stock and orders serve their own number, with two exceptions:
   if that has the same contents in the same quantities, with each subassembly in it paired and
   unchanged too. A replaced part or a different unit is a change. A new assembly number isn't, but
   orders never serve another number. The six WHL-100 above are left, since WHL-200 has more spokes.
+  To say that a new number is a change, give a row straight from the old one to it with `use_up`
+  written as `no`, as in `DOOR-LEFT,DOOR-RIGHT,no`. That changes whatever holds it too. An empty
+  cell doesn't do this, and a `yes` row for the same two numbers wins. The report is unaffected.
 - **Using up.** A part that's no longer needed gives its stock on hand, one for one, to the bought
   parts that replace it through rows whose `use_up` is `yes`, chains included, unless the two have
   different units. Givers go in order of their numbers, and each fills its takers in that order too.
 
-A plan has three limits:
+A plan has four limits:
 - There are no dates, so an order counts however late it will arrive.
 - All of the stock is taken to be for this batch. An order that another batch or product needs may
   be shown under `cancel`.
 - Pairing is a guess. A wrong one can leave old subassemblies unused, cancel their orders and buy
   parts to build them again. The report shows which assemblies were taken to be renumbered.
+- **Without a `no` row, mirror images pass for one design.** If DOOR-RIGHT takes the place of
+  DOOR-LEFT with the same parts, the left doors on hand serve as right ones.
 
 ## The files
 All are comma-separated CSV with a header row. Columns are found by name, and others are
@@ -161,8 +166,8 @@ difference still makes another part, such as case, a second space, another kind 
 lookalike letter. Nothing is dropped from a unit, a quantity or a heading.
 
 The replacements have the columns `old,new`. A number may be in several rows, and chains are followed.
-A plan also reads an optional `use_up` column: `yes`, `no` or empty (no), in any case. It refuses
-anything else there.
+A plan also reads an optional `use_up` column: `yes`, `no` or empty, in any case. It refuses anything
+else there. For a part, empty is the same as `no`.
 
 **The stock file** has the columns `part,on_hand`, and optionally `on_order` and `unit`. An empty
 amount is 0, and a number's rows are added. A valid row is ignored if both amounts are 0, or if its
@@ -220,7 +225,10 @@ they're printed. The proofs cover the runs that finish, and rely on the claims o
   what goes directly into the N products and the subassemblies that are still to be built
   (src/plan.stet).
 - No part is bought while its own stock is left or its own orders are cancelled (src/plan.stet).
-  This doesn't cover subassemblies that are built: which of their stock is used is only tested.
+  This doesn't cover subassemblies that are built.
+- A subassembly that's built never takes another number's stock if the table forbids it
+  (src/plan.stet). Which rows forbid it, and that this changes what holds it, are only tested. So is
+  all else about which of a subassembly's stock is used.
 
 **Checked at run time:** each loop is compared with the list before it's shown. If it weren't real,
 the program would stop with a panic.

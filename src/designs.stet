@@ -1,5 +1,6 @@
 // Finds the subassemblies whose old design still does for the new revision.
 import ./pairing { Place }
+import ./replacements { Replacements }
 import ./revision { Revision }
 import ./units { Units }
 
@@ -8,8 +9,11 @@ pub fn unchanged(
   before: Revision,
   after: Revision,
   places: [Place],
+  replacements: Replacements,
   units: Units,
 ) -> Map<Text, Text> {
+  claim every number, old_number in result { not replacements.forbids(old_number, number) }
+
   var partners = Map<Text, Text>(), found = Map<Text, Text>()
   for place in places {
     if place.before is some(old_number) and place.after is some(number) {
@@ -19,7 +23,8 @@ pub fn unchanged(
 
   for number in after.bottom_up {
     old_number = partners.get(number) else continue
-    if not units.differ(old_number, number)
+    if not replacements.forbids(old_number, number)
+        and not units.differ(old_number, number)
         and has_same_contents(before, after, old_number, number, found) {
       found[number] = old_number
     }

@@ -55,7 +55,8 @@ pub fn make(
   numbers = sorted_union(before.components(), after.components())
   places = pairing.pair_assemblies(before, after, replacements)
   var plan = Allocation.of(numbers, stock)
-  work_down(edit plan, before, after, designs.unchanged(before, after, places, units), batch)
+  unchanged = designs.unchanged(before, after, places, replacements, units)
+  work_down(edit plan, before, after, unchanged, batch)
   spec worked = plan
   use_up(edit plan, numbers, before, after, replacements, units)
   supply_parts(edit plan, numbers, after)
