@@ -1,8 +1,9 @@
-// Characters that can't be seen, in the numbers of all three files.
+// What all the files share: characters that can't be seen in numbers, and how headings are matched.
 import random
 import server/scenarios { CommandResult }
 import ./main { refused, run_on }
 import ./model { rows_with_assemblies, with_both_columns }
+import ./plan { file_of, planned, run_plan }
 import ./random_lists { by_assembly, indented, product_of, random_revisions }
 
 const unseen: List<Text> = ["\u{ad}", "\u{200b}", "\u{200c}", "\u{200d}", "\u{2060}", "\u{feff}"]
@@ -104,4 +105,26 @@ test "unseen characters make no difference, in any number of any file" (seed: u3
   plain = run_on(files[0], files[1], files[2])
   expect plain.exit_code == 0 or plain.stderr.contains("is given more than once")
   expect run_on(pasted[0], pasted[1], pasted[2]) == plain
+}
+
+test "On Order, Make/Buy and Use-Up are read" with scenarios {
+  rows = "0,CONV,1,\n1,MOTOR,2,buy\n2,GEAR,1,\n1,BELT-"
+  expected = """
+    BELT-A,,0,0,0,0,0,0,6,4,0,
+    BELT-B,,10,4,0,0,6,0,0,0,0,4 BELT-A
+    MOTOR,,20,0,0,20,0,0,0,0,0,
+    """
+  expect run_plan(
+    "Level,Part,Quantity,Make/Buy\n{rows}A,1,\n",
+    "level,part,quantity,Make / Buy\n{rows}B,1,\n",
+    10,
+    "Part,OnHand,On Order,Unit $\nMOTOR,0,20,310\nBELT-A,4,6,12\n",
+    "Old,New,Use-Up\nBELT-A,BELT-B,yes\n",
+  ) == planned(expected)
+}
+
+test "on_order and On Order are one column, given twice" with scenarios {
+  file = file_of("CONV: MOTOR*2 BELT")
+  expect run_plan(file, file, 10, "part,on_hand,on_order,On Order\nMOTOR,0,5,20\n")
+    == refused("stock.csv: line 1: two columns have the same name")
 }
