@@ -128,3 +128,70 @@ test "on_order and On Order are one column, given twice" with scenarios {
   expect run_plan(file, file, 10, "part,on_hand,on_order,On Order\nMOTOR,0,5,20\n")
     == refused("stock.csv: line 1: two columns have the same name")
 }
+
+// The old list, the new one, the stock and the table. They have every column that's ever read, and
+// the plan depends on each.
+const full_files: List<Text> = [
+  "level,part,quantity,unit,make_buy\n0,T,1,,\n1,M,2,,buy\n2,G,1,,\n1,A,1,m,\n",
+  "assembly,part,quantity,unit,make_buy\nT,M,2,ea,buy\nM,G,1,,\nT,B,1,,\n",
+  "part,on_hand,on_order,unit\nM,1,5,\nA,4,,\nB,1,,M\n",
+  "old,new,use_up\nA,B,yes\n",
+]
+
+const full_plan = """
+  A,m,0,0,0,0,0,0,0,4,0,
+  B,M,10,4,1,0,5,0,0,0,0,4 A
+  M,ea,20,0,1,5,14,0,0,0,0,
+  """
+
+fn plan_from(files: [Text]) -> CommandResult {
+  run_plan(files[0], files[1], 10, files[2], files[3])
+}
+
+// The heading's letters in any case, with any separators or none between and around them.
+fn respelled(edit rng: random.Rng, heading: Str) -> Text {
+  var text = ""
+  for letter in heading.replace("_", "").chars {
+    text.add(some_separators(edit rng))
+    text.add(if rng.below(2) == 0 { "{letter}" } else { "{letter}".upper_ascii() })
+  }
+
+  text + some_separators(edit rng)
+}
+
+fn some_separators(edit rng: random.Rng) -> Text {
+  var text = ""
+  while rng.below(4) == 0 { text.add([" ", "\u{a0}", "_", "-", "/"][rng.below(5)]) }
+  text
+}
+
+fn headings_of(file: Str) -> List<Text> { file.lines()[0].split(',').map(heading => copy heading) }
+
+fn with_column(file: Str, heading: Str) -> Text {
+  rows = file.lines()
+  "{rows[0]},{heading}\n" + rows[1..].map(row => "{row},7\n").join("")
+}
+
+test "every column of every file is found, however it's spelled" (seed: u32) with scenarios {
+  var rng = random.new(seed)
+  files = full_files.map(file => {
+    headings = headings_of(file).map(heading => respelled(edit rng, heading))
+    "{headings.join(",")}\n{file.lines()[1..].join("\n")}"
+  })
+
+  expect plan_from(files) == planned(full_plan)
+}
+
+test "a second spelling of a column is refused, and any other heading is ignored" (seed: u32)
+    with scenarios {
+  var rng = random.new(seed), files = copy full_files
+  at = rng.below(files.size)
+  headings = headings_of(files[at])
+  heading = respelled(edit rng, headings[rng.below(headings.size)])
+  files[at] = with_column(full_files[at], heading)
+  name = ["old", "new", "stock", "replaced"][at]
+  expect plan_from(files) == refused("{name}.csv: line 1: two columns have the same name")
+
+  files[at] = with_column(full_files[at], heading + ["s", ".", "$", "2", "\\"][rng.below(5)])
+  expect plan_from(files) == planned(full_plan)
+}
