@@ -39,6 +39,7 @@ Reading:
 - The files are CSV, as README.md describes.
 - A column that's read can't be given twice. Other headings may repeat. A second `unit` or
   `make_buy` in a parts list is a mistake in its header, and so is reported before any loop in it.
+- In a heading, U+00A0 counts as a space. A tab or a line break inside one makes it another heading.
 - A `make_buy` cell that isn't `make`, `buy` or empty is a mistake like a bad quantity, so it's also
   reported before any loop in its list.
 - Once they're cleaned and trimmed, numbers are compared exactly, so `BOLT` and `bolt` are two

@@ -95,8 +95,12 @@ A plan has four limits:
   DOOR-LEFT with the same parts, the left doors on hand serve as right ones.
 
 ## The files
-All are comma-separated CSV with a header row. Columns are found by name, and others are
-ignored. A parts list has either of two layouts:
+All are comma-separated CSV with a header row. Columns are found by name, ignoring case, spaces,
+underscores, hyphens and slashes, so `On Order` is `on_order` and `Make/Buy` is `make_buy`. Two
+headings for one column that's read are refused. **Any other heading, such as `Units`, is ignored,**
+with no warning.
+
+A parts list has either of two layouts:
 
 | Columns | Each row |
 |-|-|
@@ -163,7 +167,7 @@ the files, U+00AD, U+200B, U+200C, U+200D, U+2060 and U+FEFF are dropped, and U+
 plain space. The number is then trimmed, and is compared and printed in that form. One that's left
 empty is refused, and so is one with a control character or a direction mark in it. Any other
 difference still makes another part, such as case, a second space, another kind of space or a
-lookalike letter. Nothing is dropped from a unit, a quantity or a heading.
+lookalike letter. None of those six is dropped from a unit, a quantity or a heading.
 
 The replacements have the columns `old,new`. A number may be in several rows, and chains are followed.
 A plan also reads an optional `use_up` column: `yes`, `no` or empty, in any case. It refuses anything
@@ -237,7 +241,7 @@ the program would stop with a panic.
 program on random lists.
 - Reading a CSV file. Random lists give the same report in both layouts and in any order, whatever
   other columns they have, and a loop in either layout is shown correctly. Mistakes in a file are
-  tested by examples.
+  tested by examples, and headings by random spellings (src/sheet.tests).
 - That the check for repeated rows sees every row of a list by assembly. Random lists, written with
   their rows repeated for each use, are refused or give the true report (src/repeats.tests).
 - Reading the units from the right rows, and that units which agree never alter the report, against

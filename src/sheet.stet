@@ -17,13 +17,23 @@ pub fn Sheet.open(text: Str, columns: [Str]) -> Sheet {
   var reader = csv.reader(text, ','), positions = Map<Text, Size>()
   _ = reader.next() catch e { fail malformed(e.line, e.kind) }
   for at, heading in reader.row {
-    name = unicode.trim(heading).lower_ascii()
-    if not columns.has(name) { continue }
+    written = bare(heading)
+    name = columns.first_where(column => bare(column) == written) else continue
     if positions.has(name) { fail malformed(reader.line, :duplicate_column) }
     positions[name] = at
   }
 
   Sheet { width: reader.row.size, reader, positions }
+}
+
+// The form that headings are matched in, so that "On Order" is `on_order`.
+fn bare(heading: Str) -> Text {
+  var kept = ""
+  for char in unicode.trim(heading).chars {
+    if char is not ' ' | '\u{a0}' | '_' | '-' | '/' { kept.push_char(char.lower_ascii()) }
+  }
+
+  kept
 }
 
 fn malformed(line: Int, kind: csv.ErrorKind) -> Mistake {
