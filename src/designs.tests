@@ -69,6 +69,19 @@ test "the old revision doesn't build what it lists with a quantity of 0" with sc
   expect rows_for("T: A*0 R; A: P", "T: B R; B: P") == ["B,,10,0,4,2,0,4,0,0,0,"]
 }
 
+test "a wheel that stays in the list at 0 still serves its new number" with scenarios {
+  (top, inside) = ("level,part,quantity\n0,BIKE,1\n", "2,SPOKE,32\n2,RIM,1\n")
+  before = "{top}1,WHL-100,2\n{inside}"
+  after = "{top}1,WHL-100,0\n{inside}1,WHL-200,2\n{inside}"
+  expected = """
+    RIM,,0,0,0,0,0,0,0,0,0,
+    SPOKE,,0,0,0,0,0,0,0,0,0,
+    WHL-100,,0,0,0,0,0,0,0,20,0,
+    WHL-200,,20,20,0,0,0,0,0,0,0,20 WHL-100
+    """
+  expect run_plan(before, after, 10, "part,on_hand,on_order\nWHL-100,20,\n") == planned(expected)
+}
+
 test "a new unit changes a renumbered subassembly, and the one that it's in" with scenarios {
   before = "assembly,part,quantity,unit\nT,K,1,\nK,A,1,m\nA,P,1,\n"
   after = file_of("T: K; K: B; B: P")

@@ -58,6 +58,34 @@ test "lines with a quantity of 0 don't hide a renumbering" {
   expect structure("T: A; A: P Q", "T: B; B: P Q W*0 X*0 Y*0 Z*0") == ["renumbered  A is now B"]
 }
 
+test "an assembly that stays in the list at 0 is renumbered, and not split" {
+  expect structure("T: A*2; A: P*32 Q", "T: A*0 B*2; A: P*32 Q; B: P*32 Q")
+    == ["renumbered  A is now B"]
+}
+
+test "a copy inside an unused option isn't taken for the renumbered assembly" {
+  expect render(
+    compared(
+      "BIKE: WHL-100*2; WHL-100: SPOKE*32 RIM HUB",
+      "BIKE: WHL-200*2 OPTION*0; WHL-200: SPOKE*36 RIM HUB; OPTION: WHL-ALT*2; "
+        + "WHL-ALT: SPOKE*32 RIM HUB",
+    )
+  ) == """
+    BIKE -> BIKE
+
+    Structural changes
+      renumbered  WHL-100 is now WHL-200
+
+    Net change per finished unit
+      SPOKE: +8 (64 -> 72)
+          +8 in WHL-200 (was WHL-100) (2 x 32 -> 2 x 36)
+
+    No longer needed
+      (none)
+
+    """
+}
+
 test "each net change is explained place by place" {
   expect net_changes(compared("T: A*2 P*6 Q; A: X", "T: A*3 Q*2; A: X P Q")) == [
     "P: -3 (6 -> 3)",
