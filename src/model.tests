@@ -140,6 +140,28 @@ test "more lines with a quantity of 0 make no difference" (seed: u32) {
   }
 }
 
+// Adds a copy of another list, as an option of which the product takes none. Its assemblies get
+// numbers of their own, so each may be the exact copy of one in the other revision.
+fn with_unused_option(lines: [Line], other: [Line]) -> List<Line> {
+  // The other list may use this one's product, which would close a loop.
+  numbers = other.map(line => line.assembly) + [product_of(lines)]
+  option = renumbered(other, Map.of(numbers, number => (copy number, "{number}-ALT")))
+  lines + option + [Line { assembly: product_of(lines), part: product_of(option), thousandths: 0 }]
+}
+
+fn only_used(lines: [Line]) -> List<Line> { lines.filter(line => used(lines, line.assembly) > 0) }
+
+test "what only lines of 0 lead to makes no difference, at any depth" (seed: u32) {
+  var rng = random.new(seed)
+  for _ in 0..5 {
+    lists = random_revisions(edit rng)
+    before = with_unused_option(lists.before, lists.after)
+    after = with_unused_option(lists.after, lists.before)
+    expect report_of(Revisions { ..lists, before, after })
+      == report_of(Revisions { ..lists, before: only_used(before), after: only_used(after) })
+  }
+}
+
 test "indented lists give the same report" (seed: u32) {
   var rng = random.new(seed)
   for _ in 0..5 {

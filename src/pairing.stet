@@ -31,6 +31,12 @@ pub fn pair_assemblies(
       and result.count(place => place.after == number) == Int(after.assemblies.has(number))
   }
 
+  // Only the assemblies that their revisions use have a place, so no other is paired.
+  claim every place in result {
+    (if place.before is some(number) { before.needs(number) > 0 })
+      and (if place.after is some(number) { after.needs(number) > 0 })
+  }
+
   var shapes = Map<Outline, Shape>()
   var pairs = Pairs {
     before: Side.of(before, replacements, edit shapes),

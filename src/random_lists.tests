@@ -198,7 +198,8 @@ pub fn assemblies_of(lines: [Line]) -> List<Text> {
 }
 
 pub fn is_assembly(lines: [Line], number: Str) -> Bool {
-  is_top(lines, number) or lines.any(line => line.assembly == number and line.thousandths > 0)
+  if is_top(lines, number) { return true }
+  lines.any(line => line.assembly == number and line.thousandths > 0) and used(lines, number) > 0
 }
 
 fn has_lines(lines: [Line], number: Str) -> Bool { lines.any(line => line.assembly == number) }

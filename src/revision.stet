@@ -30,6 +30,10 @@ pub type Revision {
     every part: Text { held(@assemblies, assembly, part) >= 0 }
   }
   claim every number: Text { amount(@totals, number) >= 0 }
+  // It has no assembly that a finished unit doesn't use.
+  claim every number: Text {
+    if @assemblies.has(number) { amount(@totals, number) > 0 }
+  }
 
 pub type Refusal =
   | no_parts
