@@ -33,6 +33,7 @@
 14. A list without a `make_buy` column gives the same answers as one in which nothing is marked, and
     as it did before that column was read.
 15. Stock never serves a subassembly's new number against a written `no` that no `yes` overrides.
+16. Only subassemblies that their revisions use are paired.
 
 ## Other rules that a user would notice
 Reading:
@@ -50,7 +51,8 @@ Reading:
 - A quantity of 0 means that the part isn't used there. A negative or empty one is refused.
 - A line with a quantity of 0 can still close a loop, keeps what it names from being a second top
   assembly, and counts when two listings of an assembly are compared. It has no other effect.
-- Only a row's own quantity of 0 makes its mark ignored. A mark on a row below it still holds.
+- Only a row's own quantity of 0 makes its mark and its unit ignored. Those on a row below it still
+  hold, and the rows below it are checked like any others.
 - A list with several top assemblies is refused, and so is an indented one that gives a subassembly
   different contents in two places.
 - A file with both a `level` and an `assembly` column is read by level. It's refused if a row below
@@ -61,8 +63,9 @@ Reading:
 What's bought:
 - Anything that has no contents of its own in that revision, or only lines with a quantity of 0. So
   a subassembly that's emptied but still used is shown as `now bought`.
-- A subassembly that's only inside bought ones isn't in that revision at all. So it's never paired
-  or shown as renumbered, and has no row in a plan unless the other revision uses it.
+- A subassembly that the product only reaches through bought ones or rows of 0, at any depth, isn't
+  in that revision at all. So it's never paired, renumbered, split or merged there, and has no row in
+  a plan unless the other revision uses it.
 - Assemblies that are built have no net change, and are never listed as no longer needed.
 - A replacement has no ratio. The amounts come from the two revisions, so the table can explain a
   change but never alters a number.

@@ -109,7 +109,9 @@ A parts list has either of two layouts:
 
 A file with both `level` and `assembly` is read by level, and refused if the two disagree.
 
-A quantity is for one of the assembly that it goes into, and may be a decimal such as 0.25.
+A quantity is for one of the assembly that it goes into, and may be a decimal such as 0.25. A
+subassembly that the product reaches only through rows of 0 isn't in that revision, though its rows
+are still checked, and their marks and units still count.
 
 **Repeated rows** are added together, so in a list by assembly, give a shared subassembly's rows
 just once. Such a list is refused if it has a subassembly in which every row is given more than
@@ -198,6 +200,8 @@ they're printed. The proofs cover the runs that finish, and rely on the claims o
   a quantity of 0 aren't contents (src/revision.stet).
 - A subassembly that's marked `buy` needs no parts. Every other one that's needed takes just what's
   listed for it, even if that's only listed inside a bought one (src/revision.stet).
+- A revision has no subassembly that a finished unit doesn't use, such as one that's only reached
+  through rows of 0 (src/revision.stet).
 - A list with a loop is refused. The loop is the reason that's given, unless a mistake was found
   while reading (src/revision.stet).
 - Two lists that each have one finished product and no loop are accepted, unless they have one of
@@ -218,7 +222,8 @@ they're printed. The proofs cover the runs that finish, and rely on the claims o
   that needs less of it to one that needs more (src/account.stet).
 - A part is no longer needed exactly when it was bought and the new revision uses it nowhere. Being
   inside a bought subassembly isn't a use (src/comparison.stet).
-- Every assembly is either paired once or left unpaired, and none is lost (src/pairing.stet).
+- Every assembly that a revision uses is either paired once or left unpaired, and no other is paired
+  (src/pairing.stet).
 
 **Proved of a plan:**
 - Every row balances exactly, with nothing negative. Its need is what comes from others, from stock

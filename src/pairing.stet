@@ -32,9 +32,9 @@ pub fn pair_assemblies(
   }
 
   // Only the assemblies that their revisions use have a place, so no other is paired.
-  claim every place in result {
-    (if place.before is some(number) { before.needs(number) > 0 })
-      and (if place.after is some(number) { after.needs(number) > 0 })
+  claim every number: Text {
+    (before.needs(number) > 0 or result.count(place => place.before == number) == 0)
+      and (after.needs(number) > 0 or result.count(place => place.after == number) == 0)
   }
 
   var shapes = Map<Outline, Shape>()

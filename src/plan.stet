@@ -132,8 +132,6 @@ fn add_needs(edit plan: Allocation, contents: Contents, count: Quantity) {
       and plan.lacks(number) == (old plan).lacks(number) + added
   }
 
-  // The contents of an assembly that isn't used may have no rows.
-  if count.is_zero() { return }
   for part, quantity in contents { plan.add_need(part, count.times(quantity)) }
 }
 
@@ -156,7 +154,7 @@ fn supply_subassembly(
 
 // Whether the number's stock and orders were made to the old revision's list.
 fn is_old_design(before: Revision, after: Revision, number: Str) -> Bool {
-  before.is_built(number) and not after.is_bought(number)
+  before.is_assembly(number) and not after.is_bought(number)
 }
 
 // Gives the stock of the parts that are no longer needed to those that replace them.

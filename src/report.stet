@@ -3,7 +3,6 @@ import ./account { Account, Change, Item, Row, Usage }
 import ./comparison { Comparison }
 import ./pairing { PlaceId }
 import ./quantity { Quantity }
-import ./revision { Revision }
 import ./splits
 import ./substitutions { Difference, Substitution }
 
@@ -153,13 +152,9 @@ fn amounts_text(comparison: Comparison, differences: [Difference], names_places:
 }
 
 fn make_or_buy_entries(comparison: Comparison, number: Str) -> List<Entry> {
-  if is_built(comparison.before, number) { return [Entry { kind: :now_bought, text: number }] }
-  if is_built(comparison.after, number) { return [Entry { kind: :now_built, text: number }] }
+  if comparison.before.is_assembly(number) { return [Entry { kind: :now_bought, text: number }] }
+  if comparison.after.is_assembly(number) { return [Entry { kind: :now_built, text: number }] }
   []
-}
-
-fn is_built(revision: Revision, number: Str) -> Bool {
-  revision.is_assembly(number) and not revision.total(number).is_zero()
 }
 
 fn net_changes(comparison: Comparison) -> List<Text> {

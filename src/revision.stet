@@ -53,7 +53,7 @@ pub Refusal is Shown {
 
 // Lines that repeat a part in one assembly are added together. A line with a quantity of 0 counts
 // in finding a loop and the finished product, and is then left out. So is all that's inside the
-// `bought` subassemblies, which leaves them as parts.
+// `bought` subassemblies, which leaves them as parts, and any assembly that's then unused.
 pub fn Revision.of(lines: [Line], bought: Set<Text> = Set()) -> Revision {
   // A list with a loop is refused for that reason, and a loop that's shown is in the list.
   claim every chain: List<Text> {
@@ -63,15 +63,6 @@ pub fn Revision.of(lines: [Line], bought: Set<Text> = Set()) -> Revision {
   claim if fails Refusal.contains_itself(chain) { is_loop(lines, chain) }
 
   claim if succeeds { is_only_top(gather(lines), result.product) }
-
-  // With nothing marked as bought, the revision has every quantity that's listed, and no other.
-  claim if succeeds and bought.is_empty() {
-    every assembly: Text {
-      every part: Text {
-        held(result.assemblies, assembly, part) == listed(lines, assembly, part)
-      }
-    }
-  }
 
   // What's bought isn't an assembly, so it's never built, and no total counts its contents.
   claim if succeeds {
@@ -104,25 +95,49 @@ pub fn Revision.of(lines: [Line], bought: Set<Text> = Set()) -> Revision {
   }
 
   product = find_product(written)
-  spec whole = written
-  ours = in_house(written, product, bought)
-  assemblies = without_zeros(ours, product)
-  bottom_up = order.filter(number => assemblies.has(number))
-  totals = multiply_down(product, assemblies, bottom_up)
-  prove every number: Text {
-    if amount(totals, number) > 0 and whole.has(number) and not bought.has(number) {
-      ours.has(number)
+  var ours = without_zeros(written, product)
+  ours.retain((number, _) => number == product or not bought.has(number))
+  prove every assembly: Text {
+    if ours.has(assembly) or not bought.has(assembly) {
+      every part: Text { held(ours, assembly, part) == listed(lines, assembly, part) }
     }
-  } by {
-    unheld_is_not_taken(bottom_up, assemblies, totals, number)
   }
 
-  prove every assembly: Text {
-    if ours.has(assembly) or not whole.has(assembly) {
-      every part: Text {
-        held(assemblies, assembly, part) == held(whole, assembly, part)
-      }
-    }
+  our_order = order.filter(number => ours.has(number))
+  keeping_used(product, ours, our_order)
+}
+
+// An assembly with a total of 0 is left out altogether, or it could take a used one's partner.
+fn keeping_used(product: Text, take assemblies: Map<Text, Contents>, order: [Text]) -> Revision {
+  proved require is_bottom_up(assemblies, order), assemblies.has(product)
+  proved require every number, contents in assemblies {
+    number == product or has_something(contents)
+  }
+
+  proved require every assembly: Text {
+    every part: Text { held(assemblies, assembly, part) >= 0 }
+  }
+
+  claim result.product == product
+  claim every number: Text {
+    result.assemblies.has(number) == ((old assemblies).has(number) and result.needs(number) > 0)
+  }
+
+  claim every number, contents in result.assemblies {
+    identical(contents, (old assemblies)[number])
+  }
+
+  totals = multiply_down(product, assemblies, order)
+  assemblies.retain((number, _) => totals.get(number) is some(total) and not total.is_zero())
+  prove every number: Text {
+    assemblies.has(number) == ((old assemblies).has(number) and amount(totals, number) > 0)
+  }
+
+  bottom_up = order.filter(number => assemblies.has(number))
+  prove every part: Text {
+    taken_by(bottom_up, assemblies, totals, part) == taken_by(order, old assemblies, totals, part)
+  } by {
+    unused_take_nothing(order, old assemblies, assemblies, totals, part)
   }
 
   Revision { product, assemblies, bottom_up, totals }
@@ -162,11 +177,6 @@ pub fn Revision.is_bought(self, number: Str) -> Bool {
   not @is_assembly(number) and @is_component(number)
 }
 
-// An assembly that only lines of 0 lead to isn't built.
-pub fn Revision.is_built(self, number: Str) -> Bool {
-  @is_assembly(number) and not @total(number).is_zero()
-}
-
 pub fn Revision.components(self) -> List<Text> {
   claim every number: Text { result.has(number) == @is_component(number) }
 
@@ -202,60 +212,6 @@ fn gather(lines: [Line]) -> Map<Text, Contents> {
   }
 
   assemblies
-}
-
-// The assemblies that can be reached from the product without opening one that's bought. The others
-// are left out altogether, or they'd be paired, and a supplier's renumbering would be reported.
-fn in_house(
-  take written: Map<Text, Contents>,
-  product: Text,
-  bought: Set<Text>,
-) -> Map<Text, Contents> {
-  proved require written.has(product)
-  claim if bought.is_empty() { identical(result, old written) }
-  claim result.has(product)
-  claim every number, contents in result {
-    (old written).has(number)
-      and identical(contents, (old written)[number])
-      and (number == product or not bought.has(number))
-  }
-
-  claim every outer: Text {
-    every inner: Text {
-      if holds(result, outer, inner) and (old written).has(inner) {
-        result.has(inner) or bought.has(inner)
-      }
-    }
-  }
-
-  if bought.is_empty() { return written }
-  reached = graph.reachable([product], outer => {
-    written[outer].keys().filter(number => written.has(number) and not bought.has(number))
-  })
-
-  prove every number in reached { number == product or not bought.has(number) }
-  prove every outer in reached.keys() {
-    every inner: Text {
-      if holds(written, outer, inner) and written.has(inner) and not bought.has(inner) {
-        reached.has(inner)
-      }
-    }
-  }
-
-  written.retain((number, _) => reached.has(number))
-  prove every number: Text {
-    written.has(number) == ((old written).has(number) and reached.has(number))
-  }
-
-  prove every outer: Text {
-    every inner: Text {
-      if holds(written, outer, inner) {
-        holds(old written, outer, inner) and reached.keys().has(outer)
-      }
-    }
-  }
-
-  written
 }
 
 // What has nothing left in it is a part that's bought, such as a motor with a drawing listed below.
@@ -434,7 +390,7 @@ fn multiply_down(
     invariant every number: Text { amount(totals, number) >= 0 }
 
     spec earlier = totals
-    count = totals.get(assembly) else Quantity.whole(0)  // Only lines of 0 may lead to it.
+    count = totals.get(assembly) else Quantity.whole(0)  // It may be unused.
     add_multiple(edit totals, assemblies[assembly], count)
     prove every user in bottom_up[at..] { not holds(assemblies, assembly, user) }
     prove every user in bottom_up[at..] { amount(totals, user) == amount(earlier, user) }

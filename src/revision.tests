@@ -23,7 +23,7 @@ test "a bought subassembly is a part, and what's only inside it is left out" {
 test "a subassembly that's also used outside a bought one is built for those uses" {
   lines = lines_of("T: MOTOR*2 GEARBOX; MOTOR: GEARBOX; GEARBOX: GEAR*3")
   found = Revision.of(lines, Set.of(["MOTOR"]))
-  expect found.is_built("GEARBOX") and found.total("GEAR").text() == "3"
+  expect found.is_assembly("GEARBOX") and found.total("GEAR").text() == "3"
 }
 
 test "a loop is refused inside a bought subassembly" {

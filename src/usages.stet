@@ -141,7 +141,6 @@ fn Rows.add_assembly(
           }
     }
 
-    if count.is_zero() { continue }
     item: Item = if revision.is_assembly(number) {
       :assembly(place_of[number])
     } else {

@@ -23,15 +23,28 @@ proof fn descends(assemblies: Map<Text, Contents>, order: [Text], chain: [Text],
   if steps > 1 { descends(assemblies, order, chain, steps - 1) }
 }
 
-// A part is only taken if some assembly holds it.
-proof fn unheld_is_not_taken(
+// Leaving out assemblies whose total is 0 doesn't alter how much of a part is taken.
+proof fn unused_take_nothing(
   users: [Text],
-  assemblies: Map<Text, Contents>,
+  all: Map<Text, Contents>,
+  kept: Map<Text, Contents>,
   totals: Map<Text, Quantity>,
   part: Text,
 ) {
-  claim taken_by(users, assemblies, totals, part) == 0
-    or any user in users { held(assemblies, user, part) != 0 }
+  require every user in users {
+    if kept.has(user) {
+      held(kept, user, part) == held(all, user, part)
+    } else {
+      amount(totals, user) == 0
+    }
+  }
+
+  claim taken_by(users.filter(user => kept.has(user)), kept, totals, part)
+    == taken_by(users, all, totals, part)
+
+  if users.size > 0 {
+    unused_take_nothing(users[..users.size - 1], all, kept, totals, part)
+  }
 }
 
 // A list of n items that has each of n numbers has none of them twice.
