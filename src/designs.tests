@@ -1,4 +1,4 @@
-import server/scenarios
+import server/scenarios { CommandResult }
 import ./plan { file_of, planned, run_plan }
 
 test "old subassemblies serve the ones they're paired with, if unchanged" with scenarios {
@@ -123,4 +123,47 @@ test "left doors don't serve as right ones if the table says no" with scenarios 
     RAIL,,30,0,0,0,30,0,0,0,0,
     """
   expect run_plan(file_of(before), file_of(after), 10, stocked, replaced) == planned(expected)
+}
+
+// FRONT's WHL-1 and REAR's WHL-2 both become WHL-3, which is an exact copy of WHL-2.
+fn plan_one_wheel(front_tyre: Str, tyre: Str, replaced: Str, on_hand: Int) -> CommandResult {
+  top = "CART: FRONT REAR; FRONT: FORK WHL-1; REAR: AXLE WHL-2"
+  run_plan(
+    file_of("{top}; WHL-1: RIM {front_tyre}; WHL-2: RIM {tyre}"),
+    file_of("CART: FRONT REAR; FRONT: FORK WHL-3; REAR: AXLE WHL-3; WHL-3: RIM {tyre}"),
+    10,
+    "part,on_hand,on_order\nWHL-2,{on_hand},\nREAR,,4\n",
+    "old,new\n{replaced}\n",
+  )
+}
+
+test "of two old wheels, the exact copy serves the new one" with scenarios {
+  expected = """
+    AXLE,,6,0,0,0,6,0,0,0,0,
+    FORK,,10,0,0,0,10,0,0,0,0,
+    FRONT,,10,0,0,0,0,10,0,0,0,
+    REAR,,10,0,0,4,0,6,0,0,0,
+    RIM,,0,0,0,0,0,0,0,0,0,
+    TYRE-A,,0,0,0,0,0,0,0,0,0,
+    TYRE-B,,0,0,0,0,0,0,0,0,0,
+    WHL-1,,0,0,0,0,0,0,0,0,0,
+    WHL-2,,0,0,0,0,0,0,0,16,4,
+    WHL-3,,16,16,0,0,0,0,0,0,0,16 WHL-2
+    """
+  expect plan_one_wheel("TYRE-A", "TYRE-B", "TYRE-A,TYRE-B", 20) == planned(expected)
+}
+
+test "of two identical old wheels, the one in the table serves the new one" with scenarios {
+  expected = """
+    AXLE,,6,0,0,0,6,0,0,0,0,
+    FORK,,10,0,0,0,10,0,0,0,0,
+    FRONT,,10,0,0,0,0,10,0,0,0,
+    REAR,,10,0,0,4,0,6,0,0,0,
+    RIM,,4,0,0,0,4,0,0,0,0,
+    TYRE,,4,0,0,0,4,0,0,0,0,
+    WHL-1,,0,0,0,0,0,0,0,0,0,
+    WHL-2,,0,0,0,0,0,0,0,12,0,
+    WHL-3,,16,12,0,0,0,4,0,0,0,12 WHL-2
+    """
+  expect plan_one_wheel("TYRE", "TYRE", "WHL-2,WHL-3", 12) == planned(expected)
 }
