@@ -94,3 +94,67 @@ test "lookalikes are followed to their new numbers, by a part or by the table" (
 
   expect structure(lists) == expected.sorted()
 }
+
+// A wheel's tyre tells whether another has the very same parts, or just replacements for them.
+data Wheel { number: Text, tyre: Text }
+
+fn random_wheels(edit rng: random.Rng, prefix: Str) -> List<Wheel> {
+  shuffled_numbers(edit rng, prefix, 1 + rng.below(4))
+    .map(number => Wheel { number, tyre: ["TYRE-A", "TYRE-B"][rng.below(2)] })
+}
+
+// Each holder has one wheel in each revision, and may be renumbered or have its label replaced.
+fn holding(edit rng: random.Rng, seats: [(Wheel, Wheel)]) -> Revisions {
+  var lists = Revisions { before: [], after: [], replaced: [("TYRE-A", "TYRE-B")] }
+  for at, holder in shuffled_numbers(edit rng, "H", seats.size) {
+    (old_wheel, new_wheel) = seats[at]
+    (label, heir) = ("LABEL-{at}", holder + ["", "-2"][rng.below(2)])
+    new_label = label + ["", "-2"][rng.below(2)]
+    lists.replaced.push((label, new_label))
+    lists.before.extend([line("TOP", holder), line(holder, label), line(holder, old_wheel.number)])
+    lists.after.extend([line("TOP", heir), line(heir, new_label), line(heir, new_wheel.number)])
+  }
+
+  for wheel in Set.of(seats.map(seat => seat.0)) {
+    lists.before.push(line(wheel.number, wheel.tyre))
+  }
+
+  for wheel in Set.of(seats.map(seat => seat.1)) {
+    lists.after.push(line(wheel.number, wheel.tyre))
+  }
+
+  lists
+}
+
+// The reasons to pair two wheels, with the strongest first.
+fn evidence(
+  pair: (Wheel, Wheel),
+  rows: [(Text, Text)],
+  seats: [(Wheel, Wheel)],
+) -> (Bool, Bool, Bool) {
+  (pair.0.tyre == pair.1.tyre, rows.has((pair.0.number, pair.1.number)), seats.has(pair))
+}
+
+test "lookalikes go by their parts, then the table, then where they sit" (seed: u32) {
+  var rng = random.new(seed)
+  for _ in 0..5 {
+    (olds, news) = (random_wheels(edit rng, "OLD"), random_wheels(edit rng, "NEW"))
+    seats = List.filled_by(4, _ => (olds[rng.below(olds.size)], news[rng.below(news.size)]))
+    possible = seats.flat_map(first => seats.map(second => (first.0, second.1)))
+    var lists = holding(edit rng, seats)
+    for (before, after) in possible {
+      if rng.below(8) == 0 { lists.replaced.push((before.number, after.number)) }
+    }
+
+    // Two wheels are only kept apart if one of them has a partner that's at least as likely.
+    entries = structure(lists)
+    chosen =
+      possible.filter(pair => entries.has("renumbered  {pair.0.number} is now {pair.1.number}"))
+    for pair in possible {
+      expect chosen.any(rival => {
+        (rival.0 == pair.0 or rival.1 == pair.1)
+          and evidence(rival, lists.replaced, seats) >= evidence(pair, lists.replaced, seats)
+      })
+    }
+  }
+}
