@@ -76,9 +76,13 @@ Pairing assemblies, in which a part and its replacement count as the same:
   each version has an exact copy under another number, which doesn't keep its own.
 - The rest are paired by identical contents, and then by likeness, best first. That takes more than
   half of their contents in common, or the same number and anything in common.
-- Among identical contents, the very same parts count for more than replacements. Where contents
-  give a tie, the table decides, then which paired assembly an unedited one is in, and then the
-  order of the numbers.
+- Among identical contents, across the whole product, the very same parts count for more than
+  replacements. Then the table decides, and only then which paired assembly an unedited one is in.
+- Where one sits only counts if its holder keeps its number or has identical contents. If it has
+  several holders, or a holder has several lookalikes, no more is worked out. Ties that remain may go
+  by the order of the numbers, and a row in the table settles them.
+- Between edited assemblies that are equally alike, the table decides, and then the order of the
+  numbers.
 - Contents outrank the table. So two small assemblies that are mostly the same fasteners are taken
   for one that was renumbered, whatever it says.
 - Any that are left are paired by their number, and then by the replacements table.

@@ -42,6 +42,11 @@ No longer needed
 Every amount is per finished unit. Under each part are the changes that add up to its net change.
 `(2 x 32 -> 2 x 36)` means that there are two of that assembly, and each took 32 and now takes 36.
 
+Where several subassemblies have the same contents, one with the very same parts is paired before
+one with replaced parts. Then the table decides, and then where each sits. **Ties that remain may go
+by number,** which can show a wrong renumbering or move. A row in the table, from the old
+subassembly to the new, settles them.
+
 The exit code is 0 if there's a report or a plan, 1 if a file's contents are refused, 2 for a wrong
 command line or a file that can't be read as UTF-8 text, and 3 if the output couldn't be written.
 

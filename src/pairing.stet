@@ -47,7 +47,7 @@ pub fn pair_assemblies(
   pairs.add_if_free(before.product, after.product)
   pairs.add_unchanged()
   pairs.add_edited(replacements)
-  pairs.add_renumbered_copies(replacements)
+  pairs.add_renumbered_copies(heights_of(shapes), replacements)
   pairs.add_alike(replacements)
   pairs.add_by_number_alone(replacements)
 
@@ -62,6 +62,20 @@ type Shape = Size
 
 // An assembly's lines in order, each with a part's family or a subassembly's shape, and a quantity.
 type Outline = List<(Text, Int, Text)>
+
+// How many levels of subassemblies there are below an assembly. It's the same for all its copies.
+type Height = Int
+
+// Returns each shape's height. A shape is numbered after all those that it contains.
+fn heights_of(known: Map<Outline, Shape>) -> List<Height> {
+  var heights = List<Height>()
+  for outline, _ in known {
+    inner = outline.filter(line => line.1 >= 0).map(line => heights[line.1])
+    heights.push(if inner.max() is some(tallest) { tallest + 1 } else { 0 })
+  }
+
+  heights
+}
 
 // One revision's assemblies, and the partners that they have so far.
 type Side {
@@ -288,46 +302,74 @@ fn mostly_overlap<T: Key + Copy>(a: Set<T>, b: Set<T>) -> Bool {
   2 * a.count(item => b.has(item)) > min(a.size, b.size)
 }
 
-// Several assemblies may have one shape, so look inside the pairs that are known before looking
-// across the product. Each new pair is looked inside in its turn.
-fn Pairs.add_renumbered_copies(edit self, replacements: Replacements) {
-  var done = 0
-  while done < @before.partners.size {
-    @add_same_shapes(
-      @before.free_inside(@before.partners.key_at(done)),
-      @after.free_inside(@before.partners.value_at(done)),
-      replacements,
-    )
-    done += 1
-  }
+// Assemblies that may be each other's copies, because of where they are.
+data Scope { old_numbers: List<Text> = [], new_numbers: List<Text> = [] }
 
-  @add_same_shapes(@before.free(), @after.free(), replacements)
+// Several assemblies may have one shape. Among those, exact copies go first, then the table
+// decides, and then which pair they're inside. That's only known once their holders are paired, so
+// this works from the top down.
+fn Pairs.add_renumbered_copies(edit self, heights: [Height], replacements: Replacements) {
+  everywhere = @by_height(@before.free(), @after.free(), heights)
+  var inside_pairs = Map<Height, List<Scope>>(), done = 0
+  for height in reverse everywhere.keys().sorted() {
+    while done < @before.partners.size {
+      old_numbers = @before.free_inside(@before.partners.key_at(done))
+      new_numbers = @after.free_inside(@before.partners.value_at(done))
+      for its_height, scope in @by_height(old_numbers, new_numbers, heights) {
+        inside_pairs.get_or_insert(its_height, []).push(scope)
+      }
+
+      done += 1
+    }
+
+    var scopes = inside_pairs.swap_remove(height) else List<Scope>()
+    scopes.push(everywhere[height])
+    for is_exact in [true, false] {
+      for scope in scopes { @add_listed_copies(scope, is_exact, replacements) }
+      for scope in scopes { @add_copies_in_order(scope, is_exact) }
+    }
+  }
 }
 
-// Exact copies go first. Among equals the table decides, and failing that, the order given.
-fn Pairs.add_same_shapes(
-  edit self,
+fn Pairs.by_height(
+  self,
   old_numbers: [Text],
   new_numbers: [Text],
-  replacements: Replacements,
-) {
-  for is_exact in [true, false] {
-    for number in old_numbers {
-      for successor in replacements.successors(number) {
-        if @after.is_free(successor)
-            and @after.shape(successor, is_exact) == @before.shape(number, is_exact) {
-          @add_if_free(number, successor)
-        }
+  heights: [Height],
+) -> Map<Height, Scope> {
+  var scopes = Map<Height, Scope>()
+  for number in old_numbers {
+    scopes.get_or_insert(heights[@before.shapes[number]], Scope {}).old_numbers.push(number)
+  }
+
+  for number in new_numbers {
+    scopes.get_or_insert(heights[@after.shapes[number]], Scope {}).new_numbers.push(number)
+  }
+
+  scopes
+}
+
+// Pairs the copies that the table links.
+fn Pairs.add_listed_copies(edit self, scope: Scope, is_exact: Bool, replacements: Replacements) {
+  candidates = Set.of(scope.new_numbers)
+  for number in scope.old_numbers {
+    if not @before.is_free(number) { continue }
+    for successor in replacements.successors(number) {
+      if candidates.has(successor)
+          and @after.shape(successor, is_exact) == @before.shape(number, is_exact) {
+        @add_if_free(number, successor)
       }
     }
+  }
+}
 
-    free = new_numbers.filter(number => @after.is_free(number))
-    var waiting = free.reversed().group_by(number => @after.shape(number, is_exact))
-    for number in old_numbers {
-      if not @before.is_free(number) { continue }
-      edit candidates = waiting.get(@before.shape(number, is_exact)) else continue
-      if candidates.pop() is some(partner) { @add_if_free(number, partner) }
-    }
+fn Pairs.add_copies_in_order(edit self, scope: Scope, is_exact: Bool) {
+  free = scope.new_numbers.filter(number => @after.is_free(number))
+  var waiting = free.reversed().group_by(number => @after.shape(number, is_exact))
+  for number in scope.old_numbers {
+    if not @before.is_free(number) { continue }
+    edit candidates = waiting.get(@before.shape(number, is_exact)) else continue
+    if candidates.pop() is some(partner) { @add_if_free(number, partner) }
   }
 }
 

@@ -27,6 +27,17 @@ test "identical assemblies are told apart by where they are" {
     == "B>C A>D"
 }
 
+test "where they are still counts if their holders were renumbered, with a part replaced" {
+  before = "T: L R; L: A X; R: B Y; A: P; B: P"
+  after = "T: L2 R2; L2: D X2; R2: C Y2; C: P; D: P"
+  expect paired(before, after, "X>X2 Y>Y2") == "B>C A>D L>L2 R>R2"
+}
+
+test "where they are decides between two rows of the table" {
+  expect paired("T: L R; L: A X; R: B Y; A: P; B: P", "T: L R; L: X; R: C Y; C: P", "A>C B>C")
+    == "A> B>C"
+}
+
 test "a replaced part still identifies its assembly" {
   expect paired("T: A; A: P", "T: B; B: Q") == "A> >B"
   expect paired("T: A; A: P", "T: B; B: Q", "P>Q") == "A>B"
