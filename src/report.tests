@@ -98,6 +98,24 @@ test "each net change is explained place by place" {
   ]
 }
 
+test "a real cut isn't shown as a move because two counts changed too" {
+  shelf = each("SHELF", "BIN")
+  inside = "{shelf}: BOLT*4 BOARD; DRAWER: BOLT*4 TRAY"
+  expect render(
+    compared(
+      "RACK: {shelf}*2 DRAWER BASE; {inside}; BASE: BOLT*10",
+      "RACK: {shelf} DRAWER*2 BASE; {inside}; BASE: BOLT*7",
+    )
+  )
+      .lines()
+      .filter(line => line.contains("BOLT") or line.contains("BASE"))
+    == [
+      "  moved       4 BOLT from {shelf} to DRAWER",
+      "  BOLT: -3 (22 -> 19)",
+      "      -3 in BASE (10 -> 7)",
+    ]
+}
+
 test "a substitution is named in every section" {
   swapped = compared("T: P*4", "T: Q*2", "P>Q")
   expect structural_changes(swapped) == ["replaced    4 P by 2 Q in T"]
