@@ -163,6 +163,22 @@ fn apply_moves(edit cells: List<Cell>, moves: [Move]) {
   }
 }
 
+// Where changes of count alone give a loss and a gain of the same size, those are one move. If
+// there are more of one than of the other, some are left over.
+fn check_count_moves(cells: [Cell], moves: [Move]) {
+  counted = cells.filter(cell => not cell.is_edited())
+  for gain in counted.filter(cell => cell.difference() > 0) {
+    size = gain.difference()
+    gains = counted.filter(cell => cell.item == gain.item and cell.difference() == size)
+    losses = counted.filter(cell => cell.item == gain.item and cell.difference() == -size)
+    whole = moves.count(move => {
+      move.amount == size and losses.has(cells[move.source]) and gains.has(cells[move.target])
+    })
+
+    expect whole == min(losses.size, gains.size)
+  }
+}
+
 // Whether the table leads from one number to the other.
 fn leads(replaced: [(Text, Text)], from: Str, to: Str) -> Bool {
   var reached = Set<Text>()
@@ -373,6 +389,7 @@ fn check_report(lists: Revisions) -> List<Text> {
   var cells = cells_of(lists, places)
   moves = moves_of(printed, cells)
   apply_moves(edit cells, moves)
+  check_count_moves(cells, moves)
   links = links_of(cells, lists.replaced)
   (net, unneeded) = expected_purchases(lists, cells, links)
   expect section_of(printed, "Net change per finished unit") == net
@@ -402,6 +419,36 @@ fn check_report(lists: Revisions) -> List<Text> {
 test "every line of the report agrees with the model" (seed: u32) {
   var rng = random.new(seed)
   for _ in 0..5 { _ = check_report(random_revisions(edit rng)) }
+}
+
+// Assemblies that share a bolt, a nut that may replace it, and a subassembly. Their counts often
+// change, and sometimes their lines do too.
+fn random_recount(edit rng: random.Rng) -> Revisions {
+  var before: List<Line> = [
+    Line { assembly: "TOP", part: "CLAMP", thousandths: 1000 },
+    Line { assembly: "CLAMP", part: "JAW", thousandths: 1000 },
+  ]
+  var after = copy before
+  for assembly in ["A", "B", "C", "D", "E"] {
+    label = Line { assembly, part: "LABEL-{assembly}", thousandths: 1000 }
+    use = Line { assembly: "TOP", part: assembly, thousandths: 2000 }
+    before.extend([label, use])
+    after.extend([label, Line { ..use, thousandths: 1000 * (1 + rng.below(3)) }])
+    for part in ["BOLT", "NUT", "CLAMP"] {
+      line = Line { assembly, part, thousandths: 2000 * rng.below(3) }
+      before.push(line)
+      after.push(
+        if rng.below(3) > 0 { line } else { Line { ..line, thousandths: 1000 * rng.below(6) } }
+      )
+    }
+  }
+
+  Revisions { before, after, replaced: [("BOLT", "NUT")] }
+}
+
+test "the report agrees with the model when counts and lines change together" (seed: u32) {
+  var rng = random.new(seed)
+  for _ in 0..5 { _ = check_report(random_recount(edit rng)) }
 }
 
 test "the random lists reach every kind of structural change" {
