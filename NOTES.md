@@ -94,8 +94,15 @@ Describing changes:
 - A change in the count of assemblies can be a move or a substitution. With one less A and one more
   B, a part in both is `moved`, and one that the table links is `replaced`, though neither assembly
   was edited.
-- A part that could have moved more than one way follows the parts that had only one way to go, if
-  its amounts then balance exactly. Otherwise a loss goes to a gain of the same size, if any.
+- Where changes of count alone give a loss and a gain of the same size, those are one move. An
+  assembly that's added or removed altogether counts as edited, and not as a change of count.
+- The other moves are guesses. Assemblies are grouped by where the parts with only one way to go
+  went. If a part's edited lines balance exactly within a group, its moves stay in that group. They
+  needn't follow those parts there, so a shared fastener may be shown going another way, and may make
+  a new assembly look like a piece of the wrong one.
+- Within such a group, and then among the other edited lines, a loss goes to a gain of the same size,
+  if any. What's left goes by the order of the numbers, with edited lines before changes of count. So
+  an edited line and a change of count may not be one move, even if they're the same size.
 - Moves are found before substitutions. So a part that's replaced in one assembly and newly used in
   another is shown as moved, and its replacement as a plain increase. If P becomes Q in one assembly
   while Q becomes R in another, Q is shown as moved and P as replaced by R.

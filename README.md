@@ -263,7 +263,8 @@ program on random lists.
   (src/sheet.tests).
 - That the report names the right assembly for each figure, and its counts of subassemblies, splits,
   merges and substitutions. Every printed line is compared with a model
-  (src/structure_model.tests).
+  (src/structure_model.tests). So is the rule that an equal loss and gain from changes of count alone
+  are one move.
 - That renumbering assemblies never shows as a purchase, and shows as nothing but a renumbering if
   their contents tell them apart. Where old numbers are reused, a part and its replacement don't
   tell them apart.
