@@ -1,9 +1,9 @@
 # Notes
 
 ## Open questions about the spec
-- **Should faults inside a bought subassembly still refuse the list?** We assume so, since the ticket
-  lifts no check. So rows that are all repeated, or two listings with different contents, are refused
-  there too, though they couldn't alter a total.
+- **Is a count that goes to or from 0 a change of count alone?** We assume not, since the report
+  calls that assembly added or removed. So if a rack loses its only shelf and gains a second drawer,
+  their bolts may not be one move, and a cut elsewhere may be put down to the shelf.
 
 ## Rules that must always hold
 1. A part's total per finished unit is exact: quantities are multiplied down every level and added
@@ -30,8 +30,7 @@
     orders never serve another number.
 13. A subassembly marked `buy` is never built, and nothing is bought or built on account of what's
     inside it.
-14. A list without a `make_buy` column gives the same answers as one in which nothing is marked, and
-    as it did before that column was read.
+14. A list without a `make_buy` column gives the same answers as one in which nothing is marked.
 15. Stock never serves a subassembly's new number against a written `no` that no `yes` overrides.
 16. Only subassemblies that their revisions use are paired.
 
@@ -48,6 +47,8 @@ Reading:
 - Repeated rows, numbers marked both ways and units are only checked once all the files have been
   read, so any other mistake comes first, even one in the stock file. They're checked in that order,
   each in the old list before the new, and only the first refusal is shown.
+- Faults inside a bought subassembly refuse the list, though they couldn't alter a total. That
+  includes rows that are all repeated, and two listings with different contents.
 - A quantity of 0 means that the part isn't used there. A negative or empty one is refused.
 - A line with a quantity of 0 can still close a loop, keeps what it names from being a second top
   assembly, and counts when two listings of an assembly are compared. It has no other effect.
@@ -94,8 +95,7 @@ Describing changes:
 - A change in the count of assemblies can be a move or a substitution. With one less A and one more
   B, a part in both is `moved`, and one that the table links is `replaced`, though neither assembly
   was edited.
-- Where changes of count alone give a loss and a gain of the same size, those are one move. An
-  assembly that's added or removed altogether counts as edited, and not as a change of count.
+- Where changes of count alone give a loss and a gain of the same size, those are one move.
 - The other moves are guesses. Assemblies are grouped by where the parts with only one way to go
   went. If a part's edited lines balance exactly within a group, its moves stay in that group. They
   needn't follow those parts there, so a shared fastener may be shown going another way, and may make
