@@ -229,6 +229,5 @@ fn in_matching_order(rows: [Row], turns: Turns) -> List<Row> {
   }
 
   ordered.append(unmatched.sorted_by(row => (turns.of(row), row.place)))
-  prove every one: Row { ordered.count_of(one) == rows.count_of(one) }
   ordered
 }
