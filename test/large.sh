@@ -79,6 +79,12 @@ test "$(grep -cxF '  (none)' out)" = 3
 plan
 test "$(wc -l < out)" -eq 50001
 
+# Every level is renumbered, so each is paired in a turn of its own.
+deep P > old.csv
+sed 's/,A/,B/' old.csv > new.csv
+compare
+test "$(grep -c '^  renumbered  A\([0-9]*\) is now B\1$' out)" = 99999
+
 # 100,000 parts that are all used up by the one that replaces them.
 awk 'BEGIN { print "assembly,part,quantity"; for (n = 0; n < 100000; n++) print "TOP,P" n ",1" }' > old.csv
 printf 'assembly,part,quantity\nTOP,Q,20000\n' > new.csv
