@@ -65,8 +65,8 @@ What's bought:
 - Anything that has no contents of its own in that revision, or only lines with a quantity of 0. So
   a subassembly that's emptied but still used is shown as `now bought`.
 - A subassembly that the product only reaches through bought ones or rows of 0, at any depth, isn't
-  in that revision at all. So it's never paired, renumbered, split or merged there, and has no row in
-  a plan unless the other revision uses it.
+  in that revision at all. So it's never paired, renumbered, split or merged there, and has no row
+  in a plan unless the other revision uses it.
 - Assemblies that are built have no net change, and are never listed as no longer needed.
 - A replacement has no ratio. The amounts come from the two revisions, so the table can explain a
   change but never alters a number.
@@ -79,9 +79,9 @@ Pairing assemblies, in which a part and its replacement count as the same:
   half of their contents in common, or the same number and anything in common.
 - Among identical contents, across the whole product, the very same parts count for more than
   replacements. Then the table decides, and only then which paired assembly an unedited one is in.
-- Where one sits only counts if its holder keeps its number or has identical contents. If it has
-  several holders, or a holder has several lookalikes, no more is worked out. Ties that remain may go
-  by the order of the numbers, and a row in the table settles them.
+- Where one sits only counts if its holder is paired as above, by keeping its number or by identical
+  contents. If it has several holders, or a holder has several lookalikes, no more is worked out.
+  Ties that remain may go by the order of the numbers, and a row in the table settles them.
 - Between edited assemblies that are equally alike, the table decides, and then the order of the
   numbers.
 - Contents outrank the table. So two small assemblies that are mostly the same fasteners are taken
@@ -98,11 +98,11 @@ Describing changes:
 - Where changes of count alone give a loss and a gain of the same size, those are one move.
 - The other moves are guesses. Assemblies are grouped by where the parts with only one way to go
   went. If a part's edited lines balance exactly within a group, its moves stay in that group. They
-  needn't follow those parts there, so a shared fastener may be shown going another way, and may make
-  a new assembly look like a piece of the wrong one.
-- Within such a group, and then among the other edited lines, a loss goes to a gain of the same size,
-  if any. What's left goes by the order of the numbers, with edited lines before changes of count. So
-  an edited line and a change of count may not be one move, even if they're the same size.
+  needn't follow those parts there, so a shared fastener may be shown going another way, and may
+  make a new assembly look like a piece of the wrong one.
+- Within such a group, and then among the other edited lines, a loss goes to a gain of the same
+  size, if any. What's left goes by the order of the numbers, with edited lines before changes of
+  count. So an edited line and a change of count may not be one move, even if they're the same size.
 - Moves are found before substitutions. So a part that's replaced in one assembly and newly used in
   another is shown as moved, and its replacement as a plain increase. If P becomes Q in one assembly
   while Q becomes R in another, Q is shown as moved and P as replaced by R.
@@ -135,8 +135,8 @@ Planning a batch:
   in the stock file are ignored, with their units, and its orders aren't shown under `cancel`.
 - A chain of `yes` rows may pass through any number, even one that's still used. A `no` row doesn't
   undo a `yes` row for the same two numbers.
-- For a subassembly that's built, only a `yes` row with the same old and new number overrides a `no`.
-  One in the other direction doesn't, and nor does a chain. One that's marked `buy` is a part, so a
-  chain of `yes` rows still uses it up.
+- For a subassembly that's built, only a `yes` row with the same old and new number overrides a
+  `no`. One in the other direction doesn't, and nor does a chain. One that's marked `buy` is a part,
+  so a chain of `yes` rows still uses it up.
 - A plan's cells aren't altered for a spreadsheet or a terminal. A number may begin with `=`, and a
   unit is only trimmed.

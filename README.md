@@ -176,9 +176,9 @@ empty is refused, and so is one with a control character or a direction mark in 
 difference still makes another part, such as case, a second space, another kind of space or a
 lookalike letter. None of those six is dropped from a unit, a quantity or a heading.
 
-The replacements have the columns `old,new`. A number may be in several rows, and chains are followed.
-A plan also reads an optional `use_up` column: `yes`, `no` or empty, in any case. It refuses anything
-else there. For a part, empty is the same as `no`.
+The replacements have the columns `old,new`. A number may be in several rows, and chains are
+followed. A plan also reads an optional `use_up` column: `yes`, `no` or empty, in any case. It
+refuses anything else there. For a part, empty is the same as `no`.
 
 **The stock file** has the columns `part,on_hand`, and optionally `on_order` and `unit`. An empty
 amount is 0, and a number's rows are added. A valid row is ignored if both amounts are 0, or if its
@@ -263,8 +263,8 @@ program on random lists.
   (src/sheet.tests).
 - That the report names the right assembly for each figure, and its counts of subassemblies, splits,
   merges and substitutions. Every printed line is compared with a model
-  (src/structure_model.tests). So is the rule that an equal loss and gain from changes of count alone
-  are one move.
+  (src/structure_model.tests). So is the rule that an equal loss and gain from changes of count
+  alone are one move.
 - That renumbering assemblies never shows as a purchase, and shows as nothing but a renumbering if
   their contents tell them apart. Where old numbers are reused, a part and its replacement don't
   tell them apart.
