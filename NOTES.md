@@ -1,38 +1,34 @@
 # Notes
 
 ## Open questions about the spec
-- **Is a count that goes to or from 0 a change of count alone?** We assume not, since the report
-  calls that assembly added or removed. So if a rack loses its only shelf and gains a second drawer,
-  their bolts may not be one move, and a cut elsewhere may be put down to the shelf.
+There are none.
 
 ## Rules that must always hold
 1. A part's total per finished unit is exact: quantities are multiplied down every level and added
    over every place, and nothing is rounded.
 2. For every part, the listed changes add up exactly to the new total minus the old.
-3. Moving a part between assemblies never shows as a purchase change unless its total changes.
+3. The report shows a purchase change only where a part's total changes. Moving a part, renumbering
+   assemblies or giving a replacements table never makes one or alters one.
 4. An assembly that contains itself is refused, with the loop shown, whatever repeated rows, units
    or marks the lists have, and even inside a bought subassembly.
 5. A part is listed as no longer needed exactly when we bought it before and the new revision uses
-   it nowhere. Being inside a bought subassembly isn't a use.
-6. In the report, renumbering assemblies, or giving a replacements table, never changes what must be
-   bought.
-7. Amounts that the files give in different units are never added or compared as the same part.
-8. U+00AD, U+200B, U+200C, U+200D, U+2060 and U+FEFF, wherever they're added to a number, never
+   it nowhere.
+6. A subassembly marked `buy` is never built, and being inside it isn't a use, so it adds nothing to
+   what's bought or built.
+7. Only subassemblies that their revisions use are paired.
+8. Amounts that the files give in different units are never added or compared as the same part.
+9. U+00AD, U+200B, U+200C, U+200D, U+2060 and U+FEFF, wherever they're added to a number, never
    change the report or the plan. Nor does U+00A0 in place of a space.
-9. Every row of a plan balances exactly, with nothing negative: need is `from_others + from_stock +
-   from_orders + buy + build`, on hand is `from_stock + given + left`, and on order is
-   `from_orders + cancel`. What's given is taken exactly once.
-10. In a plan for N, a bought part's need, plus what's inside the subassemblies taken from stock or
+10. Every row of a plan balances exactly, with nothing negative: need is `from_others + from_stock +
+    from_orders + buy + build`, on hand is `from_stock + given + left`, and on order is
+    `from_orders + cancel`. What's given is taken exactly once.
+11. In a plan for N, a bought part's need, plus what's inside the subassemblies taken from stock or
     orders, is exactly N times its new total.
-11. With no subassemblies in stock or on order, moving parts or renumbering assemblies never changes
+12. With no subassemblies in stock or on order, moving parts or renumbering assemblies never changes
     what a plan buys or cancels.
-12. A plan never uses stock or orders of an old design for a subassembly that has changed, and
-    orders never serve another number.
-13. A subassembly marked `buy` is never built, and nothing is bought or built on account of what's
-    inside it.
-14. A list without a `make_buy` column gives the same answers as one in which nothing is marked.
-15. Stock never serves a subassembly's new number against a written `no` that no `yes` overrides.
-16. Only subassemblies that their revisions use are paired.
+13. A plan never uses stock or orders of an old design for a subassembly that has changed. A new
+    number is a change if the table has a written `no` for it that no `yes` overrides. Orders never
+    serve another number.
 
 ## Other rules that a user would notice
 Reading:
@@ -96,6 +92,9 @@ Describing changes:
   B, a part in both is `moved`, and one that the table links is `replaced`, though neither assembly
   was edited.
 - Where changes of count alone give a loss and a gain of the same size, those are one move.
+- A count that goes to or from 0 isn't a change of count alone, since that assembly is added or
+  removed. So if a rack loses its only shelf and gains a second drawer, their bolts may not be one
+  move, and a cut elsewhere may be put down to the shelf.
 - The other moves are guesses. Assemblies are grouped by where the parts with only one way to go
   went. If a part's edited lines balance exactly within a group, its moves stay in that group. They
   needn't follow those parts there, so a shared fastener may be shown going another way, and may
@@ -122,7 +121,7 @@ Planning a batch:
   subassembly. The N products are never in that row, and never come from stock.
 - The old product is paired with the new one. So if it becomes a subassembly, its stock and orders
   serve nothing.
-- An old part whose number the new finished product takes can still be used up, for rule 11's sake,
+- An old part whose number the new finished product takes can still be used up, for rule 12's sake,
   though the report doesn't list it as no longer needed.
 - A part that's now built, or a subassembly that's now bought, is a change to whatever holds it. Its
   own stock and orders still serve it.
