@@ -1,4 +1,4 @@
-import ./examples { compared }
+import ./testing/outlines { compared }
 
 fn unneeded(before: Str, after: Str) -> List<Item> {
   compared(before, after).no_longer_needed().map(account => account.item)

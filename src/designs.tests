@@ -1,5 +1,6 @@
 import server/scenarios { CommandResult }
-import ./plan { file_of, planned, run_plan }
+import ./testing/outlines { outline_file }
+import ./testing/runs { planned, run_plan }
 
 test "old subassemblies serve the ones they're paired with, if unchanged" with scenarios {
   cart = "CART: FRONT REAR; FRONT: WHL-1*2 TILLER PIVOT; REAR: WHL-1*2 AXLE BRAKE PIN*2; "
@@ -22,12 +23,17 @@ test "old subassemblies serve the ones they're paired with, if unchanged" with s
     WHL-1,,0,0,0,0,0,0,4,5,0,
     WHL-2,,32,5,2,3,0,22,0,0,0,5 WHL-1
     """
-  expect run_plan(file_of(cart), file_of(revised), 10, stocked) == planned(expected)
+  expect run_plan(outline_file(cart), outline_file(revised), 10, stocked) == planned(expected)
 }
 
 // The rows for A and B in a plan for 10. A has 3 on hand and 1 on order, and B has 4 and 2.
 fn rows_for(before: Str, after: Str) -> List<Text> {
-  run_plan(file_of(before), file_of(after), 10, "part,on_hand,on_order\nA,3,1\nB,4,2\n").stdout
+  run_plan(
+    outline_file(before),
+    outline_file(after),
+    10,
+    "part,on_hand,on_order\nA,3,1\nB,4,2\n",
+  ).stdout
     .lines()
     .filter(row => row[0] is 'A' | 'B')
     .map(row => copy row)
@@ -84,7 +90,7 @@ test "a wheel that stays in the list at 0 still serves its new number" with scen
 
 test "a new unit changes a renumbered subassembly, and the one that it's in" with scenarios {
   before = "assembly,part,quantity,unit\nT,K,1,\nK,A,1,m\nA,P,1,\n"
-  after = file_of("T: K; K: B; B: P")
+  after = outline_file("T: K; K: B; B: P")
   stocked = "part,on_hand,unit\nK,2,\nA,3,\nB,1,"
   same = """
     A,m,0,0,0,0,0,0,0,3,0,
@@ -122,15 +128,16 @@ test "left doors don't serve as right ones if the table says no" with scenarios 
     PANEL,,10,0,0,0,10,0,0,0,0,
     RAIL,,30,0,0,0,30,0,0,0,0,
     """
-  expect run_plan(file_of(before), file_of(after), 10, stocked, replaced) == planned(expected)
+  expect run_plan(outline_file(before), outline_file(after), 10, stocked, replaced)
+    == planned(expected)
 }
 
 // FRONT's WHL-1 and REAR's WHL-2 both become WHL-3, which is an exact copy of WHL-2.
 fn plan_one_wheel(front_tyre: Str, tyre: Str, replaced: Str, on_hand: Int) -> CommandResult {
   top = "CART: FRONT REAR; FRONT: FORK WHL-1; REAR: AXLE WHL-2"
   run_plan(
-    file_of("{top}; WHL-1: RIM {front_tyre}; WHL-2: RIM {tyre}"),
-    file_of("CART: FRONT REAR; FRONT: FORK WHL-3; REAR: AXLE WHL-3; WHL-3: RIM {tyre}"),
+    outline_file("{top}; WHL-1: RIM {front_tyre}; WHL-2: RIM {tyre}"),
+    outline_file("CART: FRONT REAR; FRONT: FORK WHL-3; REAR: AXLE WHL-3; WHL-3: RIM {tyre}"),
     10,
     "part,on_hand,on_order\nWHL-2,{on_hand},\nREAR,,4\n",
     "old,new\n{replaced}\n",

@@ -1,7 +1,7 @@
 // Makes known changes to random lists, and checks that the report tells of just those.
 import random
-import ./model { report_of, section_of }
-import ./random_lists { Line, Revisions }
+import ./testing/random_lists { Line, Revisions }
+import ./testing/reports { report_of, section_of }
 
 fn line(assembly: Str, part: Str, count: Int = 1) -> Line {
   Line { assembly, part, thousandths: 1000 * count }

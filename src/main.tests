@@ -78,33 +78,3 @@ test "a reader that goes away ends the tool with 141" with scenarios {
     expect process.wait_for_exit(1m) == 141
   })
 }
-
-// Runs the command on files with these contents.
-pub fn run_on(
-  old_file: Str,
-  new_file: Str,
-  table_file: Str = "old,new\n",
-  options: Str = "",
-  stock_file: Str = "",
-) -> CommandResult {
-  var outcome = CommandResult {}
-  scenarios.run(
-    main,
-    autostart: false,
-    files: [
-      ("old.csv", old_file),
-      ("new.csv", new_file),
-      ("replaced.csv", table_file),
-      ("stock.csv", stock_file),
-    ],
-    () => {
-      outcome = run_command("old.csv new.csv replaced.csv {options}")
-    },
-  )
-
-  outcome
-}
-
-pub fn refused(message: Str) -> CommandResult {
-  CommandResult { exit_code: 1, stderr: "bomdiff: {message}\n" }
-}

@@ -1,6 +1,6 @@
 import server/scenarios { CommandResult }
-import ./main { refused, run_on }
-import ./plan { file_of, planned, run_plan }
+import ./testing/outlines { outline_file }
+import ./testing/runs { planned, refused, run_on, run_plan }
 
 // Rows are given with spaces between them.
 fn assembly_file(rows: Str) -> Text {
@@ -195,7 +195,7 @@ test "the rows inside a bought subassembly are still checked" with scenarios {
   expect run_on(rig(), level_file("0,T,, 1,M,1,buy 2,P,1, 1,M,1, 2,P,2,"))
     == refused("new.csv: line 5: assembly M has other contents on line 3")
   expect run_on(rig(), assembly_file("T,M,1,buy M,P,1, M,P,1,"))
-    == run_on(rig(), file_of("T: M; M: P P"))
+    == run_on(rig(), outline_file("T: M; M: P P"))
   expect run_on(rig(), "assembly,part,quantity,unit,make_buy\nT,M,1,,buy\nT,P,1,m,\nM,P,1,ft,\n")
     == refused(`new.csv: line 4: P has the unit "ft", but "m" on line 3 of new.csv`)
 }
@@ -225,6 +225,6 @@ test "marks don't hide a loop, in their own list or in the other" with scenarios
 
 test "marks are checked after repeated rows, and before units" with scenarios {
   file = "assembly,part,quantity,unit,make_buy\nT,P,1,m,make\nT,P,1,ft,buy\n"
-  expect run_on(file, file_of("T: S; S: P P")).stderr.contains("new.csv: every row of S")
+  expect run_on(file, outline_file("T: S; S: P P")).stderr.contains("new.csv: every row of S")
   expect run_on(file, file) == refused("old.csv: line 3: P is marked buy, but make on line 2")
 }

@@ -2,27 +2,14 @@
 import random
 import ./comparison
 import ./parts_list { revision_in }
-import ./random_lists {
-  Line, Revisions, amount_of, assemblies_of, bought, by_assembly, indented, product_of,
-  random_numbering, random_revisions, renumbered, used, with_marks, without_contents,
-}
-import ./replacements { Replacements }
+import ./replacements
 import ./report
-
-fn report_from(old_file: Str, new_file: Str, replaced: [(Text, Text)]) -> Text {
-  old_revision = revision_in(old_file)
-  new_revision = revision_in(new_file)
-  report.render(comparison.compare(old_revision, new_revision, Replacements.of(replaced)))
+import ./testing/random_lists {
+  Line, Revisions, amount_of, assemblies_of, bought, by_assembly, indented, product_of,
+  random_numbering, random_revisions, renumbered, rows_with_assemblies, used, with_both_columns,
+  with_marks, without_contents,
 }
-
-pub fn report_of(lists: Revisions) -> Text {
-  report_from(by_assembly(lists.before), by_assembly(lists.after), lists.replaced)
-}
-
-pub fn section_of(printed: Str, heading: Str) -> List<Text> {
-  (_, some(rest)) = printed.cut_text("\n{heading}\n") else panic("a section is missing")
-  rest.cut_text("\n\n").0.lines().filter(line => line != "  (none)").map(line => copy line[2..])
-}
+import ./testing/reports { report_from, report_of, section_of }
 
 data Listed { net: i128, old_total: i128, new_total: i128, changes: List<i128> = [] }
 
@@ -210,21 +197,6 @@ test "other columns make no difference, whatever they're called" (seed: u32) {
   found = comparison.compare(revision_in(old_file), revision_in(new_file), replaced)
   expect report.render(found) == report_of(lists)
 }
-
-// The rows of an indented file, each with the number of the assembly that it's in at its end.
-pub fn rows_with_assemblies(file: Str) -> List<Text> {
-  var latest = Map<Int, Text>(), rows = List<Text>()
-  for row in file.lines()[1..] {
-    cells = row.split(',').list()
-    level = cells[0].to_int() else panic("not a level")
-    rows.push("{row},{latest.get(level - 1) else ""}")
-    latest[level] = cells[1]
-  }
-
-  rows
-}
-
-pub fn with_both_columns(rows: [Text]) -> Text { "level,part,quantity,assembly\n{rows.join("\n")}" }
 
 test "however rows are moved or lost, a part is only counted where its row says" (seed: u32) {
   var rng = random.new(seed)

@@ -1,4 +1,4 @@
-import ./examples { compared }
+import ./testing/outlines { compared }
 
 // The assemblies that don't keep their numbers, as in "OLD>NEW", "GONE>" and ">ADDED".
 fn paired(before: Str, after: Str, replaced: Str = "") -> Text {

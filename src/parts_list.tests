@@ -1,5 +1,5 @@
 import tasks
-import ./examples { revision_of }
+import ./testing/outlines { revision_of }
 
 // Reads a file's revision, without the checks that come before a comparison.
 pub fn revision_in(text: Str) -> Revision { parse("list.csv", text).revision }

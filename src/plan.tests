@@ -1,29 +1,6 @@
 import server/scenarios { CommandResult }
-import ./examples { lines_of }
-import ./main { refused, run_on }
-
-const header = "part,unit,need,from_others,from_stock,from_orders,buy,build,cancel,given,left,note"
-
-// A run that prints a plan with these rows.
-pub fn planned(rows: Str) -> CommandResult {
-  CommandResult { stdout: if rows.is_empty() { "{header}\n" } else { "{header}\n{rows}\n" } }
-}
-
-// A list by assembly, from an outline such as "BIKE: WHEEL*2 FRAME; WHEEL: SPOKE*32".
-pub fn file_of(outline: Str) -> Text {
-  "assembly,part,quantity\n"
-    + lines_of(outline).map(line => "{line.assembly},{line.part},{line.quantity}\n").join("")
-}
-
-pub fn run_plan(
-  before: Str,
-  after: Str,
-  count: Int,
-  stock_file: Str,
-  table_file: Str = "old,new\n",
-) -> CommandResult {
-  run_on(before, after, table_file, "--build {count} --stock stock.csv", stock_file)
-}
+import ./testing/outlines { outline_file }
+import ./testing/runs { planned, refused, run_on, run_plan }
 
 test "a plan has a row for each number that's used, with its first unit" with scenarios {
   before = """
@@ -52,14 +29,14 @@ test "a plan has a row for each number that's used, with its first unit" with sc
 }
 
 test "a batch is a whole number from 1 up" with scenarios {
-  file = file_of("T: P")
+  file = outline_file("T: P")
   count = each("0", "00", "-1", "+1", "1.5", "2.0", "1e3", "two", "''", "")
   outcome = run_on(file, file, options: "--build {count}")
   expect outcome.exit_code == 2 and outcome.stdout.is_empty()
 }
 
 test "a batch may be of any size, and nothing is rounded" with scenarios {
-  file = file_of("T: S*0.5; S: P*0.001")
+  file = outline_file("T: S*0.5; S: P*0.001")
   expected = """
     P,,50000000000000000.0005,0,0,0,50000000000000000.0005,0,0,0,0,
     S,,50000000000000000000.5,0,0,0,0,50000000000000000000.5,0,0,0,
@@ -68,12 +45,12 @@ test "a batch may be of any size, and nothing is rounded" with scenarios {
 }
 
 test "what's only reached through a quantity of 0 has no row" with scenarios {
-  file = file_of("T: S*0; S: P")
+  file = outline_file("T: S*0; S: P")
   expect run_on(file, file, options: "--build 1") == planned("")
 }
 
 test "a product has a row only as the other revision's subassembly" with scenarios {
-  (bike, kit) = (file_of("BIKE: P"), file_of("KIT: BIKE; BIKE: P"))
+  (bike, kit) = (outline_file("BIKE: P"), outline_file("KIT: BIKE; BIKE: P"))
   expect run_on(bike, kit, options: "--build 2")
     == planned("BIKE,,2,0,0,0,0,2,0,0,0,\nP,,2,0,0,0,2,0,0,0,0,")
   expect run_on(kit, bike, options: "--build 2")
@@ -87,18 +64,18 @@ test "a cell is quoted only where CSV needs it" with scenarios {
 }
 
 test "lists that are refused for a report are refused for a plan" with scenarios {
-  file = file_of("T: P")
-  expect run_on(file, file_of("T: S; S: S"), options: "--build 1")
+  file = outline_file("T: P")
+  expect run_on(file, outline_file("T: S; S: S"), options: "--build 1")
     == refused("new.csv: assembly S contains itself: S -> S")
-  repeated = file_of("T: S; S: P P")
+  repeated = outline_file("T: S; S: P P")
   expect run_on(repeated, file, options: "--build 1") == run_on(repeated, file)
 }
 
 test "stock serves a number that's now bought or now built, but not a changed design"
     with scenarios {
   top = "PUMP: HEAD MOTOR BASE; HEAD: VALVE*2 BODY"
-  before = file_of("{top}; VALVE: SEAL-N BALL SEAT; MOTOR: ROTOR STATOR")
-  after = file_of("{top}; VALVE: SEAL-V BALL SEAT; BASE: PLATE FOOT*4")
+  before = outline_file("{top}; VALVE: SEAL-N BALL SEAT; MOTOR: ROTOR STATOR")
+  after = outline_file("{top}; VALVE: SEAL-V BALL SEAT; BASE: PLATE FOOT*4")
   stocked = "part,on_hand,on_order\nHEAD,2,\nVALVE,3,\nSEAL-N,20,\nMOTOR,1,2\nBASE,2,1\nROTOR,4,4\n"
   expected = """
     BALL,,10,0,0,0,10,0,0,0,0,
@@ -246,8 +223,8 @@ test "a subassembly isn't used up, and doesn't use a part up" with scenarios {
     Q,,1,0,0,0,1,0,0,0,0,
     """
   expect run_plan(
-    file_of("T: A; A: P"),
-    file_of("T: B; B: Q"),
+    outline_file("T: A; A: P"),
+    outline_file("T: B; B: Q"),
     1,
     "part,on_hand\nA,5\nP,5\n",
     "old,new,use_up\nA,Q,yes\nP,B,yes\n",
@@ -255,13 +232,18 @@ test "a subassembly isn't used up, and doesn't use a part up" with scenarios {
 }
 
 test "a part is still used up if the new product takes its number" with scenarios {
-  after = file_of(each("T: Q", "P: Q"))
-  expect run_plan(file_of("T: P"), after, 3, "part,on_hand\nP,2\n", "old,new,use_up\nP,Q,yes\n")
-    == planned("P,,0,0,0,0,0,0,0,2,0,\nQ,,3,2,0,0,1,0,0,0,0,2 P")
+  after = outline_file(each("T: Q", "P: Q"))
+  expect run_plan(
+    outline_file("T: P"),
+    after,
+    3,
+    "part,on_hand\nP,2\n",
+    "old,new,use_up\nP,Q,yes\n",
+  ) == planned("P,,0,0,0,0,0,0,0,2,0,\nQ,,3,2,0,0,1,0,0,0,0,2 P")
 }
 
 test "only a plan reads use_up" with scenarios {
-  file = file_of("T: P")
+  file = outline_file("T: P")
   (unclear, twice) = ("old,new,use_up\nX,Y,y\n", "old,new,use_up,use_up\nX,Y,no,no\n")
   expect run_on(file, file, unclear, "--build 1")
     == refused(`replaced.csv: line 2: expected yes or no in the column "use_up", but found "y"`)

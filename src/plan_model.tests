@@ -4,12 +4,12 @@ import random
 import server/scenarios
 import ./pairing { Place }
 import ./parts_list { revision_in }
-import ./plan { planned, run_plan }
-import ./random_lists {
-  Line, amount_of, assemblies_of, bought, by_assembly, indented, is_assembly, product_of,
-  random_numbering, random_revisions, renumbered, text_of, used, one, with_marks, without_contents,
-}
 import ./replacements { Replacements }
+import ./testing/random_lists {
+  Line, amount_of, assemblies_of, bought, by_assembly, indented, is_assembly, one, product_of,
+  random_numbering, random_revisions, renumbered, text_of, used, with_marks, without_contents,
+}
+import ./testing/runs { planned, run_plan }
 
 data Holding { number: Text, on_hand: i128, on_order: i128, unit: Text }
 data Link { from: Text, to: Text, use_up: Text }

@@ -1,9 +1,9 @@
 // A list by assembly that gives a subassembly's rows again, as some exports do for each use.
 import random
 import server/scenarios { CommandResult }
-import ./main { refused, run_on }
-import ./model { report_of }
-import ./random_lists { Line, Revisions, by_assembly, product_of, random_revisions }
+import ./testing/random_lists { Line, Revisions, by_assembly, product_of, random_revisions }
+import ./testing/reports { report_of }
+import ./testing/runs { refused, run_on }
 
 // Rows are given with spaces between them.
 fn file_of(rows: Str) -> Text { "assembly,part,quantity\n{rows.replace(" ", "\n")}\n" }

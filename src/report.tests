@@ -1,4 +1,4 @@
-import ./examples { compared }
+import ./testing/outlines { compared }
 
 fn structure(before: Str, after: Str, replaced: Str = "") -> List<Text> {
   structural_changes(compared(before, after, replaced))

@@ -1,4 +1,4 @@
-import ./examples { lines_of, revision_of }
+import ./testing/outlines { lines_of, revision_of }
 
 test "quantities multiply down every level and add up over every place" {
   bike = revision_of("HUB: BALL*9 GREASE*0.25; BIKE: WHEEL*2 HUB BALL*4; WHEEL: HUB*2")

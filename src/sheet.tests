@@ -1,10 +1,11 @@
 // What all the files share: characters that can't be seen in numbers, and how headings are matched.
 import random
 import server/scenarios { CommandResult }
-import ./main { refused, run_on }
-import ./model { rows_with_assemblies, with_both_columns }
-import ./plan { file_of, planned, run_plan }
-import ./random_lists { by_assembly, indented, product_of, random_revisions }
+import ./testing/outlines { outline_file }
+import ./testing/random_lists {
+  by_assembly, indented, product_of, random_revisions, rows_with_assemblies, with_both_columns,
+}
+import ./testing/runs { planned, refused, run_on, run_plan }
 
 const unseen: List<Text> = ["\u{ad}", "\u{200b}", "\u{200c}", "\u{200d}", "\u{2060}", "\u{feff}"]
 
@@ -124,7 +125,7 @@ test "On Order, Make/Buy and Use-Up are read" with scenarios {
 }
 
 test "on_order and On Order are one column, given twice" with scenarios {
-  file = file_of("CONV: MOTOR*2 BELT")
+  file = outline_file("CONV: MOTOR*2 BELT")
   expect run_plan(file, file, 10, "part,on_hand,on_order,On Order\nMOTOR,0,5,20\n")
     == refused("stock.csv: line 1: two columns have the same name")
 }

@@ -1,4 +1,4 @@
-import ./examples { compared }
+import ./testing/outlines { compared }
 
 fn described(splits: [Split]) -> Text {
   splits.map(split => "{split.whole}={split.pieces.join("+")}").join(" ")

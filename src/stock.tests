@@ -1,6 +1,6 @@
 import server/scenarios { CommandResult }
-import ./main { refused, run_on }
-import ./plan { file_of, planned, run_plan }
+import ./testing/outlines { outline_file }
+import ./testing/runs { planned, refused, run_on, run_plan }
 
 const lamp = "assembly,part,quantity,unit\nLAMP,CABLE,2,m\nLAMP,BULB,1,ea\n"
 
@@ -32,17 +32,17 @@ test "mistakes in the stock file are refused, even on a row that wouldn't count"
 }
 
 test "the stock file is read after the others, and before repeats are checked" with scenarios {
-  expect run_plan(lamp, file_of("T: T"), 1, "").stderr.contains("contains itself")
+  expect run_plan(lamp, outline_file("T: T"), 1, "").stderr.contains("contains itself")
   expect run_plan(lamp, lamp, 1, "", table_file: "").stderr.contains("replaced.csv")
-  expect run_plan(lamp, file_of("T: S; S: P P"), 1, "").stderr.contains("stock.csv")
+  expect run_plan(lamp, outline_file("T: S; S: P P"), 1, "").stderr.contains("stock.csv")
 }
 
 test "the stock's units join the check for two units" with scenarios {
   expect ten_lamps("part,on_hand,unit\nCABLE,100,ft\n")
     == refused(`stock.csv: line 2: CABLE has the unit "ft", but "m" on line 2 of old.csv`)
   expect run_plan(
-    file_of("T: P"),
-    file_of("T: Q"),
+    outline_file("T: P"),
+    outline_file("T: Q"),
     1,
     "part,on_hand,on_order,unit\nP,1,,g\nP,,1,kg\n",
   ) == refused(`stock.csv: line 3: P has the unit "kg", but "g" on line 2 of stock.csv`)

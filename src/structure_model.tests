@@ -2,11 +2,11 @@
 // Which assemblies are paired and which two a move joins are the program's to choose, so the model
 // reads those from the report, checks that they're possible, and works out all the rest.
 import random
-import ./model { report_of, section_of }
-import ./random_lists {
+import ./testing/random_lists {
   Line, Revisions, amount_of, assemblies_of, bought, is_assembly, one, product_of, random_revisions,
   text_of, used,
 }
+import ./testing/reports { report_of, section_of }
 
 // Something with its number in each revision that has it, and its name in the report.
 data Named { name: Text, before: Text?, after: Text? }

@@ -1,7 +1,7 @@
 import random
 import server/scenarios { CommandResult }
-import ./main { refused, run_on }
-import ./random_lists { Line, by_assembly, indented, product_of, random_revisions }
+import ./testing/random_lists { Line, by_assembly, indented, product_of, random_revisions }
+import ./testing/runs { refused, run_on }
 
 // Rows are given with spaces between them.
 fn assembly_file(rows: Str) -> Text { "assembly,part,quantity,unit\n{rows.replace(" ", "\n")}\n" }

@@ -1,8 +1,8 @@
 // A short way for tests to write a parts list.
-import ./comparison { Comparison, compare }
-import ./quantity { Quantity }
-import ./replacements { Replacements }
-import ./revision { Line, Revision }
+import ../comparison { Comparison, compare }
+import ../quantity { Quantity }
+import ../replacements { Replacements }
+import ../revision { Line, Revision }
 
 // Reads "BIKE: WHEEL*2 FRAME; WHEEL: SPOKE*32". A part with no quantity is used once.
 pub fn lines_of(outline: Str) -> List<Line> {
@@ -20,6 +20,12 @@ pub fn lines_of(outline: Str) -> List<Line> {
 }
 
 pub fn revision_of(outline: Str) -> Revision { Revision.of(lines_of(outline)) }
+
+// The outline as a CSV file, by assembly.
+pub fn outline_file(outline: Str) -> Text {
+  "assembly,part,quantity\n"
+    + lines_of(outline).map(line => "{line.assembly},{line.part},{line.quantity}\n").join("")
+}
 
 // Compares two outlines. `replaced` is a table such as "OLD>NEW P>Q".
 pub fn compared(before: Str, after: Str, replaced: Str = "") -> Comparison {

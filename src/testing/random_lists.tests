@@ -154,6 +154,21 @@ fn rows_below(
   rows
 }
 
+// The rows of an indented file, each with the number of the assembly that it's in at its end.
+pub fn rows_with_assemblies(file: Str) -> List<Text> {
+  var latest = Map<Int, Text>(), rows = List<Text>()
+  for row in file.lines()[1..] {
+    cells = row.split(',').list()
+    level = cells[0].to_int() else panic("not a level")
+    rows.push("{row},{latest.get(level - 1) else ""}")
+    latest[level] = cells[1]
+  }
+
+  rows
+}
+
+pub fn with_both_columns(rows: [Text]) -> Text { "level,part,quantity,assembly\n{rows.join("\n")}" }
+
 // Adds a make_buy column to a file in either layout, and returns the numbers that it marks as
 // bought too. A number has the same mark wherever that counts, but many of its cells are empty.
 pub fn with_marks(edit rng: random.Rng, file: Str) -> (Text, Set<Text>) {
