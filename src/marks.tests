@@ -1,18 +1,16 @@
 import server/scenarios { CommandResult }
+import ./testing/files { csv_of }
 import ./testing/outlines { outline_file }
 import ./testing/runs { planned, refused, run_on, run_plan }
 
-// Rows are given with spaces between them.
-fn assembly_file(rows: Str) -> Text {
-  "assembly,part,quantity,make_buy\n{rows.replace(" ", "\n")}\n"
-}
-
-fn level_file(rows: Str) -> Text { "level,part,quantity,make_buy\n{rows.replace(" ", "\n")}\n" }
+const assembly_header = "assembly,part,quantity,make_buy"
+const level_header = "level,part,quantity,make_buy"
 
 fn conveyor(product: Str, motor: Str, gear: Str) -> Text {
-  level_file(
+  csv_of(
+    level_header,
     "0,{product},1, 1,DRIVE,2,make 2,{motor},1,buy 3,STATOR,1, 3,{gear},1, 3,BOLT,6, "
-      + "2,BOLT,4, 2,BRACKET,1, 1,BELT,6.5,"
+      + "2,BOLT,4, 2,BRACKET,1, 1,BELT,6.5,",
   )
 }
 
@@ -110,8 +108,9 @@ test "stock that was bought serves a subassembly that's now built" with scenario
 }
 
 fn rig(first_mark: Str = "", seals: Str = "SEAL,2") -> Text {
-  assembly_file(
-    "RIG,PUMP,1,{first_mark} RIG,SKID,2, SKID,PUMP,1,Buy SKID,PLATE,1, PUMP,{seals}, PUMP,ROTOR,1,"
+  csv_of(
+    assembly_header,
+    "RIG,PUMP,1,{first_mark} RIG,SKID,2, SKID,PUMP,1,Buy SKID,PLATE,1, PUMP,{seals}, PUMP,ROTOR,1,",
   )
 }
 
@@ -135,14 +134,15 @@ test "one mark holds for every use, and a change inside isn't reported" with sce
 
 test "a supplier's subassemblies aren't paired" with scenarios {
   expect run_on(
-    assembly_file("RIG,PUMP,1,buy PUMP,HEAD-1,1,make HEAD-1,SEAL,1,"),
-    assembly_file("RIG,PUMP,1,buy PUMP,HEAD-2,1,make HEAD-2,SEAL,1,"),
+    csv_of(assembly_header, "RIG,PUMP,1,buy PUMP,HEAD-1,1,make HEAD-1,SEAL,1,"),
+    csv_of(assembly_header, "RIG,PUMP,1,buy PUMP,HEAD-2,1,make HEAD-2,SEAL,1,"),
   ) == CommandResult { stdout: same_rig }
 }
 
 test "marks on the product and on rows of 0 are ignored, and make builds no part" with scenarios {
-  file = level_file(
-    "0,LAMP,1,buy 1,HEAD,2,make 2,BULB,3, 2,SHADE,1,make 1,BASE,1, 2,HEAD,0,buy 2,WEIGHT,1,"
+  file = csv_of(
+    level_header,
+    "0,LAMP,1,buy 1,HEAD,2,make 2,BULB,3, 2,SHADE,1,make 1,BASE,1, 2,HEAD,0,buy 2,WEIGHT,1,",
   )
   expected = """
     BASE,,2,0,0,0,0,2,0,0,0,
@@ -157,17 +157,17 @@ test "marks on the product and on rows of 0 are ignored, and make builds no part
 test "a mark holds from inside a bought subassembly, a second listing or an unused one"
     with scenarios {
   file = each(
-    assembly_file("T,A,1,buy T,M,1, A,M,1,buy M,P,1,"),
-    level_file("0,T,, 1,A,0.5, 2,M,1, 3,P,1, 1,A,0.5, 2,M,1,buy"),
-    assembly_file("T,A,0, T,M,1, A,M,1,buy M,P,1,"),
+    csv_of(assembly_header, "T,A,1,buy T,M,1, A,M,1,buy M,P,1,"),
+    csv_of(level_header, "0,T,, 1,A,0.5, 2,M,1, 3,P,1, 1,A,0.5, 2,M,1,buy"),
+    csv_of(assembly_header, "T,A,0, T,M,1, A,M,1,buy M,P,1,"),
   )
   expect run_on(file, file, options: "--build 1").stdout.ends_with("\nM,,1,0,0,0,1,0,0,0,0,\n")
 }
 
 test "a change inside a bought subassembly leaves what holds it unchanged" with scenarios {
   expect run_plan(
-    assembly_file("T,DRIVE,1, DRIVE,M,1,buy M,P,1,"),
-    assembly_file("T,DRIVE,1, DRIVE,M,1,buy M,Q,1,"),
+    csv_of(assembly_header, "T,DRIVE,1, DRIVE,M,1,buy M,P,1,"),
+    csv_of(assembly_header, "T,DRIVE,1, DRIVE,M,1,buy M,Q,1,"),
     5,
     "part,on_hand\nDRIVE,2\nM,1\n",
   ) == planned("DRIVE,,5,0,2,0,0,3,0,0,0,\nM,,3,0,1,0,2,0,0,0,0,")
@@ -182,19 +182,19 @@ fn refused_cell(line: Int, cell: Str) -> CommandResult {
 test "any other mark is refused, even on a row where it wouldn't count" with scenarios {
   expect run_on(cart("make"), cart("make", leg: "phantom")) == refused_cell(5, "phantom")
   expect run_on(rig(), cart("buy", leg: "b")) == refused_cell(5, "b")
-  expect run_on(rig(), level_file("0,T,,Made 1,P,1,")) == refused_cell(2, "Made")
-  expect run_on(rig(), level_file("0,T,, 1,P,0,no")) == refused_cell(3, "no")
-  expect run_on(rig(), assembly_file("T,P,0,no")) == refused_cell(2, "no")
+  expect run_on(rig(), csv_of(level_header, "0,T,,Made 1,P,1,")) == refused_cell(2, "Made")
+  expect run_on(rig(), csv_of(level_header, "0,T,, 1,P,0,no")) == refused_cell(3, "no")
+  expect run_on(rig(), csv_of(assembly_header, "T,P,0,no")) == refused_cell(2, "no")
   expect run_on(rig(), "assembly,part,quantity,make_buy,Make_Buy\nT,P,1,,\n")
     == refused("new.csv: line 1: two columns have the same name")
 }
 
 test "the rows inside a bought subassembly are still checked" with scenarios {
-  expect run_on(rig(), level_file("0,T,, 1,M,1,buy 2,A,1, 3,M,1,"))
+  expect run_on(rig(), csv_of(level_header, "0,T,, 1,M,1,buy 2,A,1, 3,M,1,"))
     == refused("new.csv: assembly M contains itself: M -> A -> M")
-  expect run_on(rig(), level_file("0,T,, 1,M,1,buy 2,P,1, 1,M,1, 2,P,2,"))
+  expect run_on(rig(), csv_of(level_header, "0,T,, 1,M,1,buy 2,P,1, 1,M,1, 2,P,2,"))
     == refused("new.csv: line 5: assembly M has other contents on line 3")
-  expect run_on(rig(), assembly_file("T,M,1,buy M,P,1, M,P,1,"))
+  expect run_on(rig(), csv_of(assembly_header, "T,M,1,buy M,P,1, M,P,1,"))
     == run_on(rig(), outline_file("T: M; M: P P"))
   expect run_on(rig(), "assembly,part,quantity,unit,make_buy\nT,M,1,,buy\nT,P,1,m,\nM,P,1,ft,\n")
     == refused(`new.csv: line 4: P has the unit "ft", but "m" on line 3 of new.csv`)
@@ -209,14 +209,14 @@ test "stock of a part that's only inside a bought subassembly is ignored" with s
 test "a number that's marked both ways is refused, with both lines" with scenarios {
   expect run_on(rig(), rig("make"), options: each("", "--build 1"))
     == refused("new.csv: line 4: PUMP is marked buy, but make on line 2")
-  expect run_on(level_file("0,T,, 1,P,1, 1,P,1,buy 1,M,1,buy 2,P,1,MAKE"), rig("make"))
+  expect run_on(csv_of(level_header, "0,T,, 1,P,1, 1,P,1,buy 1,M,1,buy 2,P,1,MAKE"), rig("make"))
     == refused("old.csv: line 6: P is marked make, but buy on line 4")
 }
 
 test "marks don't hide a loop, in their own list or in the other" with scenarios {
   looped = each(
-    assembly_file("T,A,1,buy A,B,1, B,A,1,make"),
-    level_file("0,T,, 1,A,1,buy 2,B,1, 3,A,1,make"),
+    csv_of(assembly_header, "T,A,1,buy A,B,1, B,A,1,make"),
+    csv_of(level_header, "0,T,, 1,A,1,buy 2,B,1, 3,A,1,make"),
   )
   shown = "assembly A contains itself: A -> B -> A"
   expect run_on(looped, rig("make")) == refused("old.csv: {shown}")

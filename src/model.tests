@@ -1,7 +1,7 @@
 // Checks the printed report's totals against a slow model.
 import random
 import ./comparison
-import ./parts_list { revision_in }
+import ./parts_list { refusal_of, revision_in }
 import ./replacements
 import ./report
 import ./testing/random_lists {
@@ -242,9 +242,4 @@ test "a loop in either layout is refused, and the message goes round it" (seed: 
       expect lines.any(line => line.assembly == chain[at - 1] and line.part == chain[at])
     }
   }
-}
-
-fn refusal_of(file: Str) -> Text {
-  _ = revision_in(file) catch e { return "{e}" }
-  "accepted"
 }

@@ -1,10 +1,12 @@
 import tasks
+import ./testing/files { csv_of }
 import ./testing/outlines { revision_of }
 
-// Reads a file's revision, without the checks that come before a comparison.
+// Reads a file's revision, without the checks that come before a comparison. The field is
+// private, so this helper can't be in testing/.
 pub fn revision_in(text: Str) -> Revision { parse("list.csv", text).revision }
 
-fn refusal_of(text: Str) -> Text {
+pub fn refusal_of(text: Str) -> Text {
   _ = revision_in(text) catch e { return "{e}" }
   "accepted"
 }
@@ -54,14 +56,13 @@ test "a file that isn't a parts list is refused" {
   expect refusal_of("assembly,part,quantity\n") == "there are no parts in the list"
 }
 
-// Rows are given with spaces between them.
-fn indented(rows: Str) -> Text { "level,part,quantity\n{rows.replace(" ", "\n")}" }
+const level_header = "level,part,quantity"
 
 test "an indented list is the same revision as one by assembly" {
   expected = revision_of("T: A*2 P; A: S Q*3; S: R*0.5")
-  expect revision_in(indented("0,T, 1,A,2 2,S,1 3,R,0.5 2,Q,3 1,P,1")).assemblies
+  expect revision_in(csv_of(level_header, "0,T, 1,A,2 2,S,1 3,R,0.5 2,Q,3 1,P,1")).assemblies
     == expected.assemblies
-  expect revision_in(indented("1,T,1 2,P,1 2,A,2 3,Q,3 3,S,1 4,R,0.5")).assemblies
+  expect revision_in(csv_of(level_header, "1,T,1 2,P,1 2,A,2 3,Q,3 3,S,1 4,R,0.5")).assemblies
     == expected.assemblies
 }
 
@@ -71,7 +72,7 @@ test "a shared subassembly is spelled out once or every time" {
     "0,T, 1,S,2 1,A,1 2,S,1 3,P,3",
     "0,T, 1,S,2 2,P,3 1,A,1 2,S,1 3,P,1 3,P,2.0",
   )
-  expect revision_in(indented(rows)).total("P").text() == "9"
+  expect revision_in(csv_of(level_header, rows)).total("P").text() == "9"
   expect revision_in("level,assembly,part,quantity\n0,,T,\n1,T,S,1\n2,S,P,3\n1,T,S,1\n2,S,P,3")
       .total("P")
       .text()
@@ -85,23 +86,27 @@ test "a row that names one assembly and is indented below another is refused" {
 }
 
 test "an assembly that's indented below itself is a loop" {
-  expect refusal_of(indented(each("0,T, 1,A,1 2,B,1 3,A,1", "0,T, 1,A,1 2,B,1 3,A,1 4,P,1")))
-    == "assembly A contains itself: A -> B -> A"
+  expect refusal_of(
+    csv_of(level_header, each("0,T, 1,A,1 2,B,1 3,A,1", "0,T, 1,A,1 2,B,1 3,A,1 4,P,1"))
+  ) == "assembly A contains itself: A -> B -> A"
 }
 
 test "mistakes in an indented list" {
-  expect refusal_of(indented("0,T, 1,S,1 2,P,3 1,S,1 2,P,4"))
+  expect refusal_of(csv_of(level_header, "0,T, 1,S,1 2,P,3 1,S,1 2,P,4"))
     == "line 5: assembly S has other contents on line 3"
-  expect refusal_of(indented("0,T, 2,P,1")).starts_with("line 3: this row is more than one level")
-  expect refusal_of(indented("1,A,1 2,P,1 1,B,1")).starts_with("line 4: only the first row")
-  expect refusal_of(indented("0,T,2 1,P,1")).starts_with("line 2: the first row is the finished")
-  expect refusal_of(indented("0,T, {each("-1", "1.1", "")},P,1"))
+  expect refusal_of(csv_of(level_header, "0,T, 2,P,1"))
+    .starts_with("line 3: this row is more than one level")
+  expect refusal_of(csv_of(level_header, "1,A,1 2,P,1 1,B,1"))
+    .starts_with("line 4: only the first row")
+  expect refusal_of(csv_of(level_header, "0,T,2 1,P,1"))
+    .starts_with("line 2: the first row is the finished")
+  expect refusal_of(csv_of(level_header, "0,T, {each("-1", "1.1", "")},P,1"))
     .starts_with("line 3: expected a level")
-  expect refusal_of(indented(each("", "0,T,"))) == "there are no parts in the list"
+  expect refusal_of(csv_of(level_header, each("", "0,T,"))) == "there are no parts in the list"
 }
 
 test "a damaged file is read or refused, without a panic or a hang" (position: u16, new_byte: u8?) {
-  var input = indented("0,T, 1,\"S\",2 2,P,0.5 1,A,1 2,S,1 3,P,0.5").into_bytes()
+  var input = csv_of(level_header, "0,T, 1,\"S\",2 2,P,0.5 1,A,1 2,S,1 3,P,0.5").into_bytes()
   at = Int(position) % input.size
   if new_byte is some(byte) { input[at] = byte } else { input.truncate(at) }
   _ = tasks.isolated(

@@ -64,12 +64,12 @@ fn Case.stock_file(self) -> Text {
 }
 
 // By level, since a list by assembly may be refused for its repeats.
-fn file_of(edit rng: random.Rng, lines: [Line]) -> Text {
+fn indented_file(edit rng: random.Rng, lines: [Line]) -> Text {
   indented(edit rng, product_of(lines), lines)
 }
 
 fn Case.printed(self, edit rng: random.Rng, new_file: Str) -> Text {
-  @printed_from(file_of(edit rng, @before), new_file)
+  @printed_from(indented_file(edit rng, @before), new_file)
 }
 
 fn Case.printed_from(self, old_file: Str, new_file: Str) -> Text {
@@ -252,7 +252,7 @@ fn Case.expected(self) -> Text {
 test "the whole plan is the model's" (seed: u32) with scenarios {
   var rng = random.new(seed)
   case = random_case(edit rng)
-  new_file = file_of(edit rng, case.after)
+  new_file = indented_file(edit rng, case.after)
   expect case.printed(edit rng, new_file) == case.expected()
 }
 
@@ -260,7 +260,8 @@ test "a number that's marked buy is planned like a part with no contents" (seed:
     with scenarios {
   var rng = random.new(seed)
   var case = random_case(edit rng)
-  (old_plain, new_plain) = (file_of(edit rng, case.before), file_of(edit rng, case.after))
+  (old_plain, new_plain) =
+    (indented_file(edit rng, case.before), indented_file(edit rng, case.after))
   (old_file, old_bought) = with_marks(edit rng, old_plain)
   (new_file, new_bought) = with_marks(edit rng, new_plain)
   case.before = without_contents(case.before, old_bought)
@@ -294,7 +295,7 @@ fn inside(lines: [Line], assembly: Str, amount: i128, part: Str) -> i128 {
 test "every row balances, and the batch gets exactly its parts" (seed: u32) with scenarios {
   var rng = random.new(seed)
   case = random_case(edit rng)
-  new_file = file_of(edit rng, case.after)
+  new_file = indented_file(edit rng, case.after)
   printed = case.printed(edit rng, new_file)
   expect not printed.contains("-")
   rows = rows_of(printed)
@@ -334,7 +335,7 @@ test "with only parts in stock, moves and renumbering change no purchase" (seed:
     + case.numbers().map(number => "FLAT,{number},{text_of(bought(case.after, number))}\n").join("")
   expected = purchases_in(case.printed(edit rng, flat))
   for lines in [case.after, renumbered(case.after, numbering)] {
-    new_file = file_of(edit rng, lines)
+    new_file = indented_file(edit rng, lines)
     expect purchases_in(case.printed(edit rng, new_file)) == expected
   }
 }

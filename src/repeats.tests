@@ -1,12 +1,12 @@
 // A list by assembly that gives a subassembly's rows again, as some exports do for each use.
 import random
 import server/scenarios { CommandResult }
+import ./testing/files { csv_of }
 import ./testing/random_lists { Line, Revisions, by_assembly, product_of, random_revisions }
 import ./testing/reports { report_of }
 import ./testing/runs { refused, run_on }
 
-// Rows are given with spaces between them.
-fn file_of(rows: Str) -> Text { "assembly,part,quantity\n{rows.replace(" ", "\n")}\n" }
+const header = "assembly,part,quantity"
 
 fn refused_for(file: Str, numbers: Str) -> CommandResult {
   refused(
@@ -17,7 +17,7 @@ fn refused_for(file: Str, numbers: Str) -> CommandResult {
 
 fn bike(spokes: Int) -> Text {
   wheel = "WHEEL,RIM,1 WHEEL,SPOKE,{spokes}"
-  file_of("BIKE,FRONT,1 FRONT,WHEEL,1 {wheel} BIKE,REAR,1 REAR,WHEEL,1 {wheel}")
+  csv_of(header, "BIKE,FRONT,1 FRONT,WHEEL,1 {wheel} BIKE,REAR,1 REAR,WHEEL,1 {wheel}")
 }
 
 test "a shared subassembly whose rows are given for each use is refused" with scenarios {
@@ -26,13 +26,13 @@ test "a shared subassembly whose rows are given for each use is refused" with sc
 
 test "repeats are found in any order, by value, and past rows of 0" with scenarios {
   expect run_on(
-    file_of("CART,AXLE,2 AXLE,ROD,1 AXLE,NUT,2"),
-    file_of("AXLE,NUT,2 AXLE,ROD,1 CART,AXLE,2 AXLE,DRAWING,0 AXLE,ROD,1 AXLE,NUT,2.0"),
+    csv_of(header, "CART,AXLE,2 AXLE,ROD,1 AXLE,NUT,2"),
+    csv_of(header, "AXLE,NUT,2 AXLE,ROD,1 CART,AXLE,2 AXLE,DRAWING,0 AXLE,ROD,1 AXLE,NUT,2.0"),
   ) == refused_for("new.csv", "AXLE")
 }
 
 test "every such subassembly is named" with scenarios {
-  file = file_of("T,C,1 T,B,1 T,A,1 C,P,1 C,P,1 C,P,1 B,P,1 A,P,2 A,P,2")
+  file = csv_of(header, "T,C,1 T,B,1 T,A,1 C,P,1 C,P,1 C,P,1 B,P,1 A,P,2 A,P,2")
   expect run_on(file, file) == refused_for("old.csv", "A, C")
 }
 
@@ -52,13 +52,14 @@ test "other repeated rows are added, and so are the finished product's" with sce
       (none)
 
     """
-  expect run_on(file_of(amp), file_of("{amp} BOARD,R10K,1")) == CommandResult { stdout: expected }
+  expect run_on(csv_of(header, amp), csv_of(header, "{amp} BOARD,R10K,1"))
+    == CommandResult { stdout: expected }
 }
 
 test "unequal quantities, rows of 0 and a list by level aren't repeats" with scenarios {
   file = each(
-    file_of("T,A,1 A,P,1 A,P,2"),
-    file_of("T,A,1 A,DRAWING,0 A,DRAWING,0"),
+    csv_of(header, "T,A,1 A,P,1 A,P,2"),
+    csv_of(header, "T,A,1 A,DRAWING,0 A,DRAWING,0"),
     "level,part,quantity\n0,T,\n1,A,1\n2,P,1\n2,P,1\n",
     "level,assembly,part,quantity\n0,,T,\n1,T,A,1\n2,A,P,1\n2,A,P,1\n",
   )
@@ -66,7 +67,7 @@ test "unequal quantities, rows of 0 and a list by level aren't repeats" with sce
 }
 
 test "repeated rows don't hide a loop, in their own list or in the other" with scenarios {
-  looped = file_of("T,A,1 A,B,1 A,B,1 B,A,1 B,A,1")
+  looped = csv_of(header, "T,A,1 A,B,1 A,B,1 B,A,1 B,A,1")
   expect run_on(looped, bike(32)) == refused("old.csv: assembly A contains itself: A -> B -> A")
   expect run_on(bike(32), looped) == refused("new.csv: assembly A contains itself: A -> B -> A")
 }

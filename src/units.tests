@@ -1,16 +1,16 @@
 import random
 import server/scenarios { CommandResult }
+import ./testing/files { csv_of }
 import ./testing/random_lists { Line, by_assembly, indented, product_of, random_revisions }
 import ./testing/runs { refused, run_on }
 
-// Rows are given with spaces between them.
-fn assembly_file(rows: Str) -> Text { "assembly,part,quantity,unit\n{rows.replace(" ", "\n")}\n" }
-fn level_file(rows: Str) -> Text { "level,part,quantity,unit\n{rows.replace(" ", "\n")}\n" }
+const assembly_header = "assembly,part,quantity,unit"
+const level_header = "level,part,quantity,unit"
 
 test "a part whose unit changes is refused" with scenarios {
   expect run_on(
-    assembly_file("LAMP,BULB,1,ea LAMP,CABLE,2,m"),
-    level_file("0,LAMP,1,ea 1,BULB,1,ea 1,CABLE,2,ft"),
+    csv_of(assembly_header, "LAMP,BULB,1,ea LAMP,CABLE,2,m"),
+    csv_of(level_header, "0,LAMP,1,ea 1,BULB,1,ea 1,CABLE,2,ft"),
   ) == refused(`new.csv: line 4: CABLE has the unit "ft", but "m" on line 3 of old.csv`)
 }
 
@@ -22,15 +22,17 @@ test "a part with two units in one file is refused" with scenarios {
 }
 
 test "a subassembly has a unit too, and so do the rows of its second listing" with scenarios {
-  file = level_file("0,T,, 1,S,1,ea 2,P,2,m 1,S,1,ea 2,P,2,ft")
+  file = csv_of(level_header, "0,T,, 1,S,1,ea 2,P,2,m 1,S,1,ea 2,P,2,ft")
   expect run_on(file, file)
     == refused(`old.csv: line 6: P has the unit "ft", but "m" on line 4 of old.csv`)
-  expect run_on(assembly_file("T,S,1,ea S,P,1,"), assembly_file("T,S,1,set S,P,1,"))
-    == refused(`new.csv: line 2: S has the unit "set", but "ea" on line 2 of old.csv`)
+  expect run_on(
+    csv_of(assembly_header, "T,S,1,ea S,P,1,"),
+    csv_of(assembly_header, "T,S,1,set S,P,1,"),
+  ) == refused(`new.csv: line 2: S has the unit "set", but "ea" on line 2 of old.csv`)
 }
 
 test "only A to Z match in either case" with scenarios {
-  expect run_on(assembly_file("T,WIRE,1,Ω"), assembly_file("T,WIRE,1,ω"))
+  expect run_on(csv_of(assembly_header, "T,WIRE,1,Ω"), csv_of(assembly_header, "T,WIRE,1,ω"))
     == refused(`new.csv: line 2: WIRE has the unit "ω", but "Ω" on line 2 of old.csv`)
 }
 
@@ -62,7 +64,7 @@ test "empty cells, rows of 0, the product and replacements may have any unit" wi
 }
 
 test "a parts list can't have two unit columns, but the replacements may" with scenarios {
-  file = assembly_file("T,P,1,m")
+  file = csv_of(assembly_header, "T,P,1,m")
   expect run_on(file, "assembly,part,quantity,unit,Unit\nT,P,1,m,m\n")
     == refused("new.csv: line 1: two columns have the same name")
   expect run_on(file, file, "old,unit,new,unit\nP,m,Q,ft\n").exit_code == 0
@@ -70,10 +72,11 @@ test "a parts list can't have two unit columns, but the replacements may" with s
 
 test "units don't hide a loop, in their own list or in the other" with scenarios {
   looped = each(
-    assembly_file("CART,AXLE,1,ea AXLE,HUB,1,ea AXLE,HUB,1,ea HUB,AXLE,1,set"),
-    level_file("0,CART,, 1,AXLE,1,ea 2,HUB,1,ea 3,AXLE,1,set"),
+    csv_of(assembly_header, "CART,AXLE,1,ea AXLE,HUB,1,ea AXLE,HUB,1,ea HUB,AXLE,1,set"),
+    csv_of(level_header, "0,CART,, 1,AXLE,1,ea 2,HUB,1,ea 3,AXLE,1,set"),
   )
-  other = each("assembly,part,quantity\nCART,AXLE,1\n", assembly_file("T,AXLE,1,m T,AXLE,1,ft"))
+  other =
+    each("assembly,part,quantity\nCART,AXLE,1\n", csv_of(assembly_header, "T,AXLE,1,m T,AXLE,1,ft"))
   shown = "assembly AXLE contains itself: AXLE -> HUB -> AXLE"
   expect run_on(looped, other) == refused("old.csv: {shown}")
   expect run_on(other, looped) == refused("new.csv: {shown}")
