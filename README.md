@@ -257,7 +257,7 @@ program on random lists.
 - Reading the units from the right rows, and that units which agree never alter the report, against
   a model (src/units.tests).
 - Reading the marks from the right rows. Random marked lists give the same report and plan as if the
-  numbers marked `buy` had no contents (src/model.tests, src/plan_model.tests). Which cells are
+  numbers marked `buy` had no contents (src/totals_model.tests, src/plan_model.tests). Which cells are
   refused is tested by examples (src/marks.tests).
 - That the characters that can't be seen never change the result, wherever they're put in a number
   (src/sheet.tests).

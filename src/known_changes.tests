@@ -1,6 +1,8 @@
 // Makes known changes to random lists, and checks that the report tells of just those.
 import random
-import ./testing/random_lists { Line, Revisions }
+import ./testing/random_lists {
+  Line, Revisions, assemblies_of, product_of, random_numbering, random_revisions, renumbered,
+}
 import ./testing/reports { report_of, section_of }
 
 fn line(assembly: Str, part: Str, count: Int = 1) -> Line {
@@ -34,6 +36,24 @@ fn random_split(edit rng: random.Rng, whole: Text, pieces: [Text]) -> Revisions 
 
 fn structure(lists: Revisions) -> List<Text> {
   section_of(report_of(lists), "Structural changes").sorted()
+}
+
+test "assemblies that were only renumbered are reported as just that" (seed: u32) {
+  var rng = random.new(seed)
+  for _ in 0..5 {
+    // Identical assemblies can't always be told apart, so give each a label of its own.
+    lines = random_revisions(edit rng).before
+    before = lines + assemblies_of(lines)
+      .map(number => Line { assembly: number, part: "LABEL-{number}", thousandths: 1000 })
+    numbering = random_numbering(edit rng, before)
+    printed = report_of(Revisions { before, after: renumbered(before, numbering), replaced: [] })
+    expected = numbering
+      .filter(
+        (old_number, new_number) => old_number != new_number and old_number != product_of(before)
+      )
+      .map((old_number, new_number) => "renumbered  {old_number} is now {new_number}")
+    expect section_of(printed, "Structural changes").sorted() == expected.sorted()
+  }
 }
 
 test "splits and merges that are made together are reported as each is alone" (seed: u32) {
