@@ -174,3 +174,39 @@ test "of two identical old wheels, the one in the table serves the new one" with
     """
   expect plan_one_wheel("TYRE", "TYRE", "WHL-2,WHL-3", 12) == planned(expected)
 }
+
+test "a yes row overrides a no, but only in the same direction" with scenarios {
+  before = "CAB: DOOR-1 LID-1; DOOR-1: PANEL HINGE*2; LID-1: TOP PIN"
+  after = "CAB: DOOR-2 LID-2; DOOR-2: PANEL HINGE*2; LID-2: TOP PIN"
+  replaced =
+    "old,new,use_up\nDOOR-1,DOOR-2,no\nDOOR-1,DOOR-2,yes\nLID-1,LID-2,no\nLID-2,LID-1,yes\n"
+  stocked = "part,on_hand,on_order\nDOOR-1,4,3\nLID-1,6,\n"
+  expected = """
+    DOOR-1,,0,0,0,0,0,0,3,4,0,
+    DOOR-2,,10,4,0,0,0,6,0,0,0,4 DOOR-1
+    HINGE,,12,0,0,0,12,0,0,0,0,
+    LID-1,,0,0,0,0,0,0,0,0,6,
+    LID-2,,10,0,0,0,0,10,0,0,0,
+    PANEL,,6,0,0,0,6,0,0,0,0,
+    PIN,,10,0,0,0,10,0,0,0,0,
+    TOP,,10,0,0,0,10,0,0,0,0,
+    """
+  expect run_plan(outline_file(before), outline_file(after), 10, stocked, replaced)
+    == planned(expected)
+}
+
+test "two subassemblies that swap numbers need parts for just what their stock lacks"
+    with scenarios {
+  before = "RIG: SUB-1 SUB-2; SUB-1: PUMP HOSE*1.5; SUB-2: FAN GRILLE"
+  after = "RIG: SUB-1 SUB-2; SUB-2: PUMP HOSE*1.5; SUB-1: FAN GRILLE"
+  stocked = "part,on_hand,on_order\nSUB-1,3,1\nSUB-2,4,2\nHOSE,2,\n"
+  expected = """
+    FAN,,6,0,0,0,6,0,0,0,0,
+    GRILLE,,6,0,0,0,6,0,0,0,0,
+    HOSE,,10.5,0,2,0,8.5,0,0,0,0,
+    PUMP,,7,0,0,0,7,0,0,0,0,
+    SUB-1,,10,4,0,0,0,6,1,3,0,4 SUB-2
+    SUB-2,,10,3,0,0,0,7,2,4,0,3 SUB-1
+    """
+  expect run_plan(outline_file(before), outline_file(after), 10, stocked) == planned(expected)
+}

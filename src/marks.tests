@@ -228,3 +228,21 @@ test "marks are checked after repeated rows, and before units" with scenarios {
   expect run_on(file, outline_file("T: S; S: P P")).stderr.contains("new.csv: every row of S")
   expect run_on(file, file) == refused("old.csv: line 3: P is marked buy, but make on line 2")
 }
+
+test "contents that are written inside a bought subassembly hold elsewhere" with scenarios {
+  file = csv_of(level_header, "0,CONV,1, 1,MOTOR,2,buy 2,BEARING,2, 3,BALL,8, 1,BEARING,4,")
+  expected = """
+    BALL,,320,0,0,0,320,0,0,0,0,
+    BEARING,,40,0,0,0,0,40,0,0,0,
+    MOTOR,,20,0,0,0,20,0,0,0,0,
+    """
+  expect run_on(file, file, options: "--build 10") == planned(expected)
+}
+
+test "a loop through a row of 0 in a bought subassembly comes before the other list's marks"
+    with scenarios {
+  expect run_on(
+    csv_of(level_header, "0,CONV,1, 1,MOTOR,1,buy 1,MOTOR,1,make"),
+    csv_of(level_header, "0,CONV,1, 1,MOTOR,2,buy 2,GEARBOX,1, 3,SHAFT,1, 4,GEARBOX,0,"),
+  ) == refused("new.csv: assembly GEARBOX contains itself: GEARBOX -> SHAFT -> GEARBOX")
+}
