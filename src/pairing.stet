@@ -5,6 +5,7 @@ import ./likeness { Member, Profile }
 import ./quantity { Quantity }
 import ./replacements { Replacements }
 import ./revision { Revision }
+import ./shapes { Catalog, Height, Shape }
 
 // An assembly, with its number in each revision that has it.
 pub data Place { before: Text?, after: Text? }
@@ -37,17 +38,17 @@ pub fn pair_assemblies(
       and (after.needs(number) > 0 or result.count(place => place.after == number) == 0)
   }
 
-  var shapes = Map<Outline, Shape>()
+  var catalog = Catalog.new()
   var pairs = Pairs {
-    before: Side.of(before, replacements, edit shapes),
-    after: Side.of(after, replacements, edit shapes),
+    before: Side.of(before, replacements, edit catalog),
+    after: Side.of(after, replacements, edit catalog),
   }
 
   // The strongest evidence comes first.
   pairs.add_if_free(before.product, after.product)
   pairs.add_unchanged()
   pairs.add_edited(replacements)
-  pairs.add_renumbered_copies(heights_of(shapes), replacements)
+  pairs.add_renumbered_copies(catalog, replacements)
   pairs.add_alike(replacements)
   pairs.add_by_number_alone(replacements)
 
@@ -56,70 +57,23 @@ pub fn pair_assemblies(
   places
 }
 
-// Two assemblies have the same shape if they hold the same quantities of the same parts at every
-// level, whatever their subassemblies are numbered. A part and its replacement count as the same.
-type Shape = Size
-
-// An assembly's lines in order, each with a part's family or a subassembly's shape, and a quantity.
-type Outline = List<(Text, Int, Text)>
-
-// How many levels of subassemblies there are below an assembly. It's the same for all its copies.
-type Height = Int
-
-// Returns each shape's height. A shape is numbered after all those that it contains.
-fn heights_of(known: Map<Outline, Shape>) -> List<Height> {
-  var heights = List<Height>()
-  for outline, _ in known {
-    inner = outline.filter(line => line.1 >= 0).map(line => heights[line.1])
-    heights.push(if inner.max() is some(tallest) { tallest + 1 } else { 0 })
-  }
-
-  heights
-}
-
 // One revision's assemblies, and the partners that they have so far.
 type Side {
   revision: read Revision,
-  shapes: Map<Text, Shape>,
-  exact_shapes: Map<Text, Shape>,  // In these, a part isn't the same as its replacement.
+  shapes: Map<Text, Shape>,        // In these, a part and its replacement count as the same.
+  exact_shapes: Map<Text, Shape>,  // In these, only the very same parts do.
   partners: Map<Text, Text> = Map(),
 }
   claim every number: Text { @shapes.has(number) == @revision.assemblies.has(number) }
 
-fn Side.of(
-  revision: Revision,
-  replacements: Replacements,
-  edit known: Map<Outline, Shape>,
-) -> Side {
+fn Side.of(revision: Revision, replacements: Replacements, edit catalog: Catalog) -> Side {
   claim identical(result.revision, revision) and result.partners.is_empty()
 
   Side {
     revision,
-    shapes: shapes_of(revision, replacements, edit known),
-    exact_shapes: shapes_of(revision, Replacements.of([]), edit known),
+    shapes: catalog.shapes_of(revision, part => replacements.family(part)),
+    exact_shapes: catalog.shapes_of(revision, part => part),
   }
-}
-
-fn shapes_of(
-  revision: Revision,
-  replacements: Replacements,
-  edit known: Map<Outline, Shape>,
-) -> Map<Text, Shape> {
-  claim every number: Text { result.has(number) == revision.assemblies.has(number) }
-
-  var shapes = Map<Text, Shape>()
-  for at, assembly in revision.bottom_up {
-    invariant every number: Text { shapes.has(number) == revision.bottom_up[..at].has(number) }
-
-    outline = revision.assemblies[assembly].map((number, quantity) => {
-      if shapes.get(number) is some(shape) { return ("", Int(shape), quantity.text()) }
-      (replacements.family(number), -1, quantity.text())
-    })
-
-    shapes[assembly] = known.get_or_insert(outline.sorted(), known.size)
-  }
-
-  shapes
 }
 
 fn Side.shape(self, number: Str, is_exact: Bool) -> Shape {
@@ -308,14 +262,14 @@ data Scope { old_numbers: List<Text> = [], new_numbers: List<Text> = [] }
 // Several assemblies may have one shape. Among those, exact copies go first, then the table
 // decides, and then which pair they're inside. That's only known once their holders are paired, so
 // this works from the top down.
-fn Pairs.add_renumbered_copies(edit self, heights: [Height], replacements: Replacements) {
-  everywhere = @by_height(@before.free(), @after.free(), heights)
+fn Pairs.add_renumbered_copies(edit self, catalog: Catalog, replacements: Replacements) {
+  everywhere = @by_height(@before.free(), @after.free(), catalog)
   var inside_pairs = Map<Height, List<Scope>>(), done = 0
   for height in reverse everywhere.keys().sorted() {
     while done < @before.partners.size {
       old_numbers = @before.free_inside(@before.partners.key_at(done))
       new_numbers = @after.free_inside(@before.partners.value_at(done))
-      for its_height, scope in @by_height(old_numbers, new_numbers, heights) {
+      for its_height, scope in @by_height(old_numbers, new_numbers, catalog) {
         inside_pairs.get_or_insert(its_height, []).push(scope)
       }
 
@@ -335,15 +289,15 @@ fn Pairs.by_height(
   self,
   old_numbers: [Text],
   new_numbers: [Text],
-  heights: [Height],
+  catalog: Catalog,
 ) -> Map<Height, Scope> {
   var scopes = Map<Height, Scope>()
   for number in old_numbers {
-    scopes.get_or_insert(heights[@before.shapes[number]], Scope {}).old_numbers.push(number)
+    scopes.get_or_insert(catalog.height(@before.shapes[number]), Scope {}).old_numbers.push(number)
   }
 
   for number in new_numbers {
-    scopes.get_or_insert(heights[@after.shapes[number]], Scope {}).new_numbers.push(number)
+    scopes.get_or_insert(catalog.height(@after.shapes[number]), Scope {}).new_numbers.push(number)
   }
 
   scopes
