@@ -40,8 +40,8 @@ pub fn pair_assemblies(
 
   var catalog = Catalog.new()
   var pairs = Pairs {
-    before: Side.of(before, replacements, edit catalog),
-    after: Side.of(after, replacements, edit catalog),
+    before: Roster.of(before, replacements, edit catalog),
+    after: Roster.of(after, replacements, edit catalog),
   }
 
   // The strongest evidence comes first.
@@ -58,7 +58,7 @@ pub fn pair_assemblies(
 }
 
 // One revision's assemblies, and the partners that they have so far.
-type Side {
+type Roster {
   revision: read Revision,
   shapes: Map<Text, Shape>,        // In these, a part and its replacement count as the same.
   exact_shapes: Map<Text, Shape>,  // In these, only the very same parts do.
@@ -66,23 +66,23 @@ type Side {
 }
   claim every number: Text { @shapes.has(number) == @revision.assemblies.has(number) }
 
-fn Side.of(revision: Revision, replacements: Replacements, edit catalog: Catalog) -> Side {
+fn Roster.of(revision: Revision, replacements: Replacements, edit catalog: Catalog) -> Roster {
   claim identical(result.revision, revision) and result.partners.is_empty()
 
-  Side {
+  Roster {
     revision,
     shapes: catalog.shapes_of(revision, part => replacements.family(part)),
     exact_shapes: catalog.shapes_of(revision, part => part),
   }
 }
 
-fn Side.shape(self, number: Str, is_exact: Bool) -> Shape {
+fn Roster.shape(self, number: Str, is_exact: Bool) -> Shape {
   if is_exact { @exact_shapes[number] } else { @shapes[number] }
 }
 
-fn Side.is_free(self, number: Str) -> Bool { @shapes.has(number) and not @partners.has(number) }
+fn Roster.is_free(self, number: Str) -> Bool { @shapes.has(number) and not @partners.has(number) }
 
-fn Side.free(self) -> List<Text> {
+fn Roster.free(self) -> List<Text> {
   claim every number: Text {
     result.count(each => each == number) == Int(@is_free(number))
   }
@@ -97,7 +97,7 @@ fn Side.free(self) -> List<Text> {
   numbers.sorted()
 }
 
-fn Side.free_inside(self, assembly: Str) -> List<Text> {
+fn Roster.free_inside(self, assembly: Str) -> List<Text> {
   contents = @revision.assemblies[assembly]
   contents.keys()
     .filter(number => @is_free(number))
@@ -106,7 +106,7 @@ fn Side.free_inside(self, assembly: Str) -> List<Text> {
 
 // What the assembly holds. A subassembly with a partner is one member, under its new number.
 // Any other is looked through, since it may be only a regrouping.
-fn Side.profile(self, assembly: Text, replacements: Replacements, is_old: Bool) -> Profile {
+fn Roster.profile(self, assembly: Text, replacements: Replacements, is_old: Bool) -> Profile {
   var members = Set<Member>(), lines = Set<(Member, Quantity)>()
   opened = graph.reachable(
     [assembly],
@@ -128,7 +128,7 @@ fn Side.profile(self, assembly: Text, replacements: Replacements, is_old: Bool) 
   Profile { number: assembly, successors: replacements.successors(assembly), members, lines }
 }
 
-type Pairs { before: Side, after: Side }
+type Pairs { before: Roster, after: Roster }
   claim every old_number: Text {
     every new_number: Text {
       (@before.partners.get(old_number) == new_number)
@@ -227,7 +227,7 @@ fn Pairs.add_edited(edit self, replacements: Replacements) {
 // The free assemblies of each shape that has any.
 type Copies = Map<Shape, Set<Text>>
 
-fn Side.free_by_shape(self) -> Copies {
+fn Roster.free_by_shape(self) -> Copies {
   var copies = Copies()
   for number in @free() { copies.get_or_insert(@shapes[number], Set()).add(number) }
   copies

@@ -39,31 +39,31 @@ pub fn find(differences: [Difference], replacements: Replacements) -> Substituti
   found
 }
 
-// A number, and whether these are its losses or its gains.
-data Side { number: Text, is_loss: Bool }
+// All the losses of one number, or all its gains.
+data Role { number: Text, is_loss: Bool }
 
-fn side_of(difference: Difference) -> Side {
-  Side { number: difference.number, is_loss: difference.amount.is_negative() }
+fn role_of(difference: Difference) -> Role {
+  Role { number: difference.number, is_loss: difference.amount.is_negative() }
 }
 
 fn Substitutions.add_among(edit self, differences: [Difference], replacements: Replacements) {
-  sides = Set.of(differences.map(difference => side_of(difference)))
-  var links = Map<Side, List<Text>>(), groups = graph.UnionFind.new()
-  for loss in sides {
+  roles = Set.of(differences.map(difference => role_of(difference)))
+  var links = Map<Role, List<Text>>(), groups = graph.UnionFind.new()
+  for loss in roles {
     if not loss.is_loss { continue }
     for number in replacements.successors(loss.number) {
-      gain = Side { number, is_loss: false }
-      if not sides.has(gain) { continue }
+      gain = Role { number, is_loss: false }
+      if not roles.has(gain) { continue }
       links.get_or_insert(loss, []).push(gain.number)
       links.get_or_insert(gain, []).push(loss.number)
       _ = groups.union(position(links, loss), position(links, gain))
     }
   }
 
-  linked = differences.filter(difference => links.has(side_of(difference)))
-  for difference in linked { @counterparts[difference] = links[side_of(difference)] }
+  linked = differences.filter(difference => links.has(role_of(difference)))
+  for difference in linked { @counterparts[difference] = links[role_of(difference)] }
   labels = groups.labels(links.size)
-  for _, group in linked.group_by(difference => labels[position(links, side_of(difference))]) {
+  for _, group in linked.group_by(difference => labels[position(links, role_of(difference))]) {
     @all.push(Substitution {
       losses: group.filter(difference => difference.amount.is_negative()),
       gains: group.filter(difference => not difference.amount.is_negative()),
@@ -71,6 +71,6 @@ fn Substitutions.add_among(edit self, differences: [Difference], replacements: R
   }
 }
 
-fn position(links: Map<Side, List<Text>>, side: Side) -> Size {
-  links.position(side) else panic("the side is linked")
+fn position(links: Map<Role, List<Text>>, role: Role) -> Size {
+  links.position(role) else panic("the role is linked")
 }
