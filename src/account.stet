@@ -2,7 +2,7 @@
 part proofs/account
 
 import ./ledger { Move, moved_into }
-import ./pairing { Place, PlaceId }
+import ./places { Place, PlaceId }
 import ./quantity { Quantity, multiplied }
 import ./routes { Routes }
 

@@ -1,6 +1,7 @@
 // Compares two revisions, with an account of what became of each part and each subassembly.
 import ./account { Account, Change, Item, Row }
-import ./pairing { Place, PlaceId }
+import ./pairing
+import ./places { Place, PlaceId }
 import ./quantity { Quantity }
 import ./replacements { Replacements }
 import ./revision { Revision }

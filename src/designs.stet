@@ -1,5 +1,5 @@
 // Finds the subassemblies whose old design still does for the new revision.
-import ./pairing { Place }
+import ./places { Place }
 import ./replacements { Replacements }
 import ./revision { Revision }
 import ./units { Units }

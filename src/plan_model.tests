@@ -2,7 +2,8 @@
 // Which assemblies are paired is the program's to choose, so the model asks it.
 import random
 import server/scenarios
-import ./pairing { Place }
+import ./pairing
+import ./places { Place }
 import ./parts_list { revision_in }
 import ./replacements { Replacements }
 import ./testing/random_lists {

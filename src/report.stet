@@ -1,7 +1,7 @@
 // Writes a comparison out for people to read.
 import ./account { Account, Change, Item, Row, Usage }
 import ./comparison { Comparison }
-import ./pairing { PlaceId }
+import ./places { PlaceId }
 import ./quantity { Quantity }
 import ./splits
 import ./substitutions { Difference, Substitution }
@@ -25,7 +25,7 @@ fn section(heading: Str, lines: [Text]) -> Text {
 fn place_name(comparison: Comparison, id: PlaceId) -> Text {
   place = comparison.places[id]
   match (place.before, place.after) {
-    (some(before), some(after)) if before != after and id != pairing.product =>
+    (some(before), some(after)) if before != after and id != places.product =>
       "{after} (was {before})"
     (some(before), none) if comparison.after.is_assembly(before) => "{before} (old)"
     (none, some(after)) if comparison.before.is_assembly(after) => "{after} (new)"
@@ -75,7 +75,7 @@ fn structural_changes(comparison: Comparison) -> List<Text> {
 
 // The title already has the product's numbers.
 fn renumbering_entries(comparison: Comparison) -> List<Entry> {
-  comparison.places[pairing.product + 1..].filter_map(place => {
+  comparison.places[places.product + 1..].filter_map(place => {
     (before, after) = (try place.before, try place.after)
     if before == after {
       none

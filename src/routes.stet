@@ -2,7 +2,7 @@
 // likely went along with the parts that had only one way to go.
 import graph
 import ./ledger { Change }
-import ./pairing { PlaceId }
+import ./places { PlaceId }
 import ./quantity { Quantity }
 
 // For each assembly, those that something clearly moved to from it.

@@ -2,7 +2,7 @@
 // split that's seen from the new revision, looking back.
 import graph
 import ./comparison { Comparison }
-import ./pairing { Place, PlaceId }
+import ./places { Place, PlaceId }
 import ./revision { Revision }
 
 // An assembly's number in one revision, and the numbers of its two or more pieces in the other.

@@ -1,7 +1,7 @@
 // Finds the losses that are explained by a gain in a replacement. It only labels them, so it can't
 // change an amount.
 import graph
-import ./pairing { PlaceId }
+import ./places { PlaceId }
 import ./quantity { Quantity }
 import ./replacements { Replacements }
 

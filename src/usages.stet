@@ -2,7 +2,7 @@
 part proofs/usages
 
 import ./account { Item, Row, Usage, are_in_order }
-import ./pairing { Place, PlaceId }
+import ./places { Place, PlaceId }
 import ./revision { Revision }
 
 // Assemblies come before parts, and each are in order of their numbers.

@@ -1,5 +1,5 @@
 // Matches assemblies whose contents are alike but not identical.
-import ./quantity { Quantity }
+import ../quantity { Quantity }
 
 // Something in an assembly, named so that it's the same in both revisions.
 pub type Member = part(Text) | assembly(Text)

@@ -1,5 +1,5 @@
 // Gives each assembly a shape, so that finding its copies takes only a comparison of two Shapes.
-import ./revision { Revision }
+import ../revision { Revision }
 
 // Two assemblies have the same shape if they hold the same quantities of the same parts at every
 // level, whatever their subassemblies are numbered.
