@@ -1,5 +1,8 @@
-// Matches assemblies whose contents are alike but not identical.
+// Pairs the assemblies whose contents are alike but not identical.
+import graph
 import ../quantity { Quantity }
+import ../replacements { Replacements }
+import ./pairs { Pairs, Roster }
 
 // Something in an assembly, named so that it's the same in both revisions.
 pub type Member = part(Text) | assembly(Text)
@@ -11,12 +14,51 @@ pub data Profile {
   lines: Set<(Member, Quantity)>,  // What it holds directly.
 }
 
+// What the assembly holds. A subassembly with a partner is one member, under its new number.
+// Any other is looked through, since it may be only a regrouping.
+pub fn Profile.of(
+  roster: Roster,
+  assembly: Text,
+  replacements: Replacements,
+  is_old: Bool,
+) -> Profile {
+  var members = Set<Member>(), lines = Set<(Member, Quantity)>()
+  opened = graph.reachable(
+    [assembly],
+    outer => roster.revision.assemblies[outer].keys().filter(number => roster.is_free(number)),
+  )
+  for outer in opened {
+    for number, quantity in roster.revision.assemblies[outer] {
+      if roster.is_free(number) { continue }
+      member: Member = match roster.partners.get(number) {
+        some(partner) => :assembly(if is_old { partner } else { number })
+        none => :part(replacements.family(number))
+      }
+
+      if outer == assembly { lines.add((member, quantity)) }
+      members.add(member)
+    }
+  }
+
+  Profile { number: assembly, successors: replacements.successors(assembly), members, lines }
+}
+
+pub fn add_pairs(edit pairs: Pairs, replacements: Replacements) {
+  (old_numbers, new_numbers) = (pairs.before.free(), pairs.after.free())
+  matches = best_matches(
+    old_numbers.map(number => Profile.of(pairs.before, number, replacements, is_old: true)),
+    new_numbers.map(number => Profile.of(pairs.after, number, replacements, is_old: false)),
+  )
+
+  for (before, after) in matches { pairs.add_if_free(old_numbers[before], new_numbers[after]) }
+}
+
 data Candidate { score: Int, before: Size, after: Size }
 
 // Returns positions in `before` and `after`, with each used at most once. Two profiles can match if
 // they share more than half of their members, or their number and any member. The most alike are
 // matched first.
-pub fn best_matches(before: [Profile], after: [Profile]) -> List<(Size, Size)> {
+fn best_matches(before: [Profile], after: [Profile]) -> List<(Size, Size)> {
   var pool = Pool.of(after), queue = Heap<Candidate>(), matches = List<(Size, Size)>()
   for at, profile in before {
     if pool.best_for(at, profile) is some(candidate) { queue.push(candidate, goes_first) }

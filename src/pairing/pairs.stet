@@ -48,7 +48,11 @@ pub fn Roster.free(self) -> List<Text> {
   numbers.sorted()
 }
 
-pub type Pairs { pub readonly before: Roster, pub readonly after: Roster }
+pub type Pairs {
+  pub readonly before: Roster,
+  pub readonly after: Roster,
+  pub readonly catalog: Catalog,
+}
   claim every old_number: Text {
     every new_number: Text {
       (@before.partners.get(old_number) == new_number)
@@ -62,17 +66,20 @@ pub type Pairs { pub readonly before: Roster, pub readonly after: Roster }
     if @after.partners.has(number) { @after.shapes.has(number) }
   }
 
-// Has no pairs yet. The assemblies' shapes are entered in the catalog.
-pub fn Pairs.of(
-  before: Revision,
-  after: Revision,
-  replacements: Replacements,
-  edit catalog: Catalog,
-) -> Pairs {
-  Pairs {
-    before: Roster.of(before, replacements, edit catalog),
-    after: Roster.of(after, replacements, edit catalog),
-  }
+// Has no pairs yet.
+pub fn Pairs.of(before: Revision, after: Revision, replacements: Replacements) -> Pairs {
+  var catalog = Catalog.new()
+  old_roster = Roster.of(before, replacements, edit catalog)
+  new_roster = Roster.of(after, replacements, edit catalog)
+  Pairs { before: old_roster, after: new_roster, catalog }
+}
+
+// The old and new numbers of all but the first `count` pairs that were made. A Map keeps its
+// entries in the order that they were added, and no pair is ever removed, so those are its last
+// entries.
+pub fn Pairs.made_after(self, count: Int) -> List<(Text, Text)> {
+  made = @before.partners
+  List.filled_by(made.size - count, at => (made.key_at(count + at), made.value_at(count + at)))
 }
 
 pub fn Pairs.places(self) -> List<Place> {
