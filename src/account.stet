@@ -2,6 +2,7 @@
 part proofs/account
 
 import ./ledger { Move, moved_into }
+import ./move_order
 import ./places { Place, PlaceId }
 import ./quantity { Quantity, multiplied }
 import ./routes { Routes }
@@ -108,14 +109,7 @@ pub fn settle(item: Item, rows: [Row], known: Routes, is_substituted: fn(Row) ->
   proved require are_in_order(rows)
   claim result.item == item and result.rows == rows
 
-  movable = rows.filter(row => not is_substituted(row))
-  substituted = rows.filter(is_substituted)
-  turns = Turns {
-    groups: known.balanced_groups(edits_of(movable)),
-    substituted: Set.of(substituted.map(row => row.place)),
-  }
-
-  settle_in_order(item, rows, in_matching_order(movable + substituted, turns))
+  settle_in_order(item, rows, move_order.arrange(rows, known, is_substituted))
 }
 
 fn settle_in_order(item: Item, rows: [Row], ordered: [Row]) -> Account {
@@ -183,51 +177,4 @@ fn row_at(rows: [Row], place: PlaceId) -> Row {
   claim if are_in_order(rows) and any row in rows { row.place == place } { result.place == place }
 
   rows[rows.partition_point(row => row.place < place)]
-}
-
-// When a row is matched: each balanced group goes first, then the other edited lines, then the
-// rest. Last, each in a turn of its own, come those that a substitution would explain.
-type Turn = (Int, Size)
-
-data Turns { groups: Map<PlaceId, Size>, substituted: Set<PlaceId> }
-
-fn Turns.of(self, row: Row) -> Turn {
-  if @substituted.has(row.place) { return (3, row.place) }
-  if @groups.get(row.place) is some(group) { return (0, group) }
-  if row.is_edited() { (1, 0) } else { (2, 0) }
-}
-
-// Identical parts can't be told apart, so this chooses the likeliest moves. A loss and a gain of
-// the same size are twins if they have one turn, or if neither line was edited. Twins go side by
-// side at the front, where nothing is left over to come between them. The other rows go by their
-// turns.
-fn in_matching_order(rows: [Row], turns: Turns) -> List<Row> {
-  claim is_permutation(result, rows)
-
-  var waiting = Map<(Turn?, Quantity), List<Row>>(), ordered = List<Row>()
-  for at, row in rows {
-    invariant every one: Row {
-      ordered.count_of(one) + waiting.values().sum(group => group.count_of(one))
-        == rows[..at].count_of(one)
-    }
-
-    turn: Turn? = if row.is_edited() { turns.of(row) } else { none }
-    difference = row.difference()
-    opposite = Quantity.whole(0).minus(difference)
-    if waiting.get_or_insert((turn, opposite), []).pop() is some(twin) {
-      ordered.extend([twin, row])
-    } else {
-      waiting.get_or_insert((turn, difference), []).push(row)
-    }
-  }
-
-  unmatched = waiting.values().flat_map(group => group)
-  prove every one: Row {
-    unmatched.count_of(one) == waiting.values().sum(group => group.count_of(one))
-  } by {
-    count_by_pieces(waiting.values(), one)
-  }
-
-  ordered.append(unmatched.sorted_by(row => (turns.of(row), row.place)))
-  ordered
 }

@@ -20,8 +20,8 @@ pub fn Routes.learn(edit self, edits: [Change]) {
 }
 
 // Finds the groups of one item's losses and gains that routes join, and that cancel exactly.
-// Returns a number for each place that's in one, which is the same throughout its group.
-pub fn Routes.balanced_groups(self, edits: [Change]) -> Map<PlaceId, Size> {
+// Gives each place that's in one a place of its group, which is the same throughout that group.
+pub fn Routes.balanced_groups(self, edits: [Change]) -> Map<PlaceId, PlaceId> {
   positions = Map.of_pairs(List.filled_by(edits.size, at => (edits[at].place, at)))
   gainers = Set.of(edits.filter(each => not each.amount.is_negative()).map(gain => gain.place))
   var joined = graph.UnionFind.new()
@@ -34,6 +34,6 @@ pub fn Routes.balanced_groups(self, edits: [Change]) -> Map<PlaceId, Size> {
   labels = joined.labels(edits.size)
   var sums = List.filled(edits.size, Quantity.whole(0))
   for at, label in labels { sums[label] = sums[label].plus(edits[at].amount) }
-  Map.of_pairs(positions.map((place, at) => (place, labels[at])))
-    .filter((_, label) => sums[label].is_zero())
+  balanced = positions.filter((_, at) => sums[labels[at]].is_zero())
+  Map.of_pairs(balanced.map((place, at) => (place, edits[labels[at]].place)))
 }

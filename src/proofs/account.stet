@@ -44,7 +44,3 @@ proof fn only_row(rows: [Row], at: Int) {
   require are_in_order(rows), 0 <= at < rows.size
   claim rows.sum(row => if row.place == rows[at].place { row.gain() } else { 0 }) == rows[at].gain()
 }
-
-proof fn count_by_pieces(groups: [List<Row>], one: Row) {
-  claim groups.flat_map(group => group).count_of(one) == groups.sum(group => group.count_of(one))
-}
