@@ -63,60 +63,69 @@ fn check_repeats(list: PartsList) {
 
 // `file` is the name that `checked` gives the list in its messages.
 pub fn parse(file: Str, text: Str) -> PartsList {
-  var rows = Sheet.open(text, ["level", "assembly", "part", "quantity", "unit", "make_buy"])
-
-  // An indented export may name each row's assembly too. It repeats the rows of a shared
-  // subassembly, so reading it by assembly would count them twice.
-  if rows.has_columns(["level", "part", "quantity"]) { return read_indented(file, edit rows) }
-  if rows.has_columns(["assembly", "part", "quantity"]) { return read_by_assembly(file, edit rows) }
-  fail Mistake { line: 1, message: "expected the columns part, quantity, and level or assembly" }
-}
-
-fn read_by_assembly(file: Str, edit rows: Sheet) -> PartsList {
-  var lines = List<Line>(), mentions = List<Mention>(), marked = List<Mark>()
-  while rows.next() {
-    line = Line {
-      assembly: rows.part_number("assembly"),
-      part: rows.part_number("part"),
-      quantity: rows.quantity(),
-    }
-
-    if mention_of(file, rows, line) is some(mention) { mentions.push(mention) }
-    if mark_of(rows, line) is some(mark) { marked.push(mark) }
-    lines.push(line)
+  rows = Sheet.open(text, ["level", "assembly", "part", "quantity", "unit", "make_buy"])
+  layout = layout_of(rows)
+  var reader = Reader { file, rows }
+  lines = match layout {
+    :by_level => reader.lines_by_level()
+    :by_assembly => reader.lines_by_assembly()
   }
 
-  found = Revision.of(lines, marks.bought(marked))
+  found = Revision.of(lines, marks.bought(reader.marked))
   PartsList {
     file,
-    mentions,
-    marked,
-    repeated: repeats.find(lines, found.product),
+    mentions: take reader.mentions,
+    marked: take reader.marked,
+    repeated: if layout == :by_assembly { repeats.find(lines, found.product) } else { [] },
     revision: found,
   }
 }
 
-// The unit of the current row, from which `line` was read. None of a part is the same in any unit.
-fn mention_of(file: Str, rows: Sheet, line: Line) -> Mention? {
-  unit = rows.cell("unit")
-  if unit.is_empty() or line.quantity.is_zero() { return none }
-  Mention { number: line.part, unit, file, line: rows.line() }
+type Layout = by_level | by_assembly
+
+fn layout_of(rows: Sheet) -> Layout {
+  // An indented export may name each row's assembly too. It repeats the rows of a shared
+  // subassembly, so reading it by assembly would count them twice.
+  if rows.has_columns(["level", "part", "quantity"]) { return :by_level }
+  if rows.has_columns(["assembly", "part", "quantity"]) { return :by_assembly }
+  fail Mistake { line: 1, message: "expected the columns part, quantity, and level or assembly" }
 }
 
-// The mark of the current row, from which `line` was read. On a row of 0 it's checked, but ignored.
-fn mark_of(rows: Sheet, line: Line) -> Mark? {
-  choice = try marks.choice_in(rows)
-  if line.quantity.is_zero() { return none }
-  Mark { number: line.part, choice, line: rows.line() }
+// A list that's being read, with the units and marks of its rows so far.
+type Reader { file: Str, rows: Sheet, mentions: List<Mention> = [], marked: List<Mark> = [] }
+
+// Reads what's the same in both layouts: the current row's quantity, unit and mark.
+fn Reader.read_line(edit self, take assembly: Text, take part: Text) -> Line {
+  quantity = @rows.quantity()
+  (unit, choice) = (@rows.cell("unit"), marks.choice_in(@rows))
+
+  // On a row of 0 the mark is checked, but ignored, and none of a part is the same in any unit.
+  if not quantity.is_zero() {
+    line = @rows.line()
+    if not unit.is_empty() {
+      @mentions.push(Mention { number: part, unit, file: @file, line })
+    }
+
+    if choice is some(chosen) { @marked.push(Mark { number: part, choice: chosen, line }) }
+  }
+
+  Line { assembly, part, quantity }
+}
+
+fn Reader.lines_by_assembly(edit self) -> List<Line> {
+  var lines = List<Line>()
+  while @rows.next() {
+    lines.push(@read_line(@rows.part_number("assembly"), @rows.part_number("part")))
+  }
+
+  lines
 }
 
 // One row of an indented list, with the lines that are directly below it.
 data Listing { number: Text, line_number: Int, lines: List<Line> = [] }
 
-fn read_indented(file: Str, edit rows: Sheet) -> PartsList {
-  var mentions = List<Mention>(), marked = List<Mark>()
-  listings = read_listings(file, edit rows, edit mentions, edit marked)
-    .filter(listing => not listing.lines.is_empty())
+fn Reader.lines_by_level(edit self) -> List<Line> {
+  listings = @read_listings().filter(listing => not listing.lines.is_empty())
 
   // A subassembly that's used in several places may be spelled out in each, but counts once.
   var firsts = Map<Text, Listing>()
@@ -132,8 +141,7 @@ fn read_indented(file: Str, edit rows: Sheet) -> PartsList {
     }
   }
 
-  lines = firsts.values().flat_map(listing => listing.lines)
-  PartsList { file, mentions, revision: Revision.of(lines, marks.bought(marked)), marked }
+  firsts.values().flat_map(listing => listing.lines)
 }
 
 fn contents_of(listing: Listing) -> Contents {
@@ -145,44 +153,36 @@ fn contents_of(listing: Listing) -> Contents {
   contents
 }
 
-fn read_listings(
-  file: Str,
-  edit rows: Sheet,
-  edit mentions: List<Mention>,
-  edit marked: List<Mark>,
-) -> List<Listing> {
-  if not rows.next() { return [] }
-  top_level = level_of(rows)
-  if not rows.cell("quantity").is_empty() and rows.quantity() != Quantity.whole(1) {
-    fail rows.mistake("the first row is the finished product, so its quantity must be 1 or empty")
+fn Reader.read_listings(edit self) -> List<Listing> {
+  if not @rows.next() { return [] }
+  top_level = level_of(@rows)
+  if not @rows.cell("quantity").is_empty() and @rows.quantity() != Quantity.whole(1) {
+    fail @rows.mistake("the first row is the finished product, so its quantity must be 1 or empty")
   }
 
-  _ = marks.choice_in(rows)  // The product's mark is checked, but ignored.
+  _ = marks.choice_in(@rows)  // The product's mark is checked, but ignored.
   var listings: List<Listing> = [
-    Listing { number: rows.part_number("part"), line_number: rows.line() },
+    Listing { number: @rows.part_number("part"), line_number: @rows.line() },
   ]
   var path: List<Size> = [0]  // The listings from the product down to the latest row.
-  while rows.next() {
-    depth = level_of(rows) - top_level
+  while @rows.next() {
+    depth = level_of(@rows) - top_level
     if depth < 1 {
-      fail rows.mistake("only the first row, the finished product, can be at the top level")
+      fail @rows.mistake("only the first row, the finished product, can be at the top level")
     }
 
     if depth > path.size {
-      fail rows.mistake("this row is more than one level below the one before")
+      fail @rows.mistake("this row is more than one level below the one before")
     }
 
     path.truncate(depth)
 
-    part = rows.part_number("part")
+    part = @rows.part_number("part")
     edit parent = listings[path[depth - 1]]
-    check_assembly(rows, parent.number)
-    line = Line { assembly: parent.number, part, quantity: rows.quantity() }
-    if mention_of(file, rows, line) is some(mention) { mentions.push(mention) }
-    if mark_of(rows, line) is some(mark) { marked.push(mark) }
-    parent.lines.push(line)
+    check_assembly(@rows, parent.number)
+    parent.lines.push(@read_line(parent.number, part))
     path.push(listings.size)
-    listings.push(Listing { number: part, line_number: rows.line() })
+    listings.push(Listing { number: part, line_number: @rows.line() })
   }
 
   listings
