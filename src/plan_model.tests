@@ -190,7 +190,10 @@ fn Case.modeled(self) -> Map<Text, Row> {
   places = pairing.pair_assemblies(
     revision_in(by_assembly(@before)),
     revision_in(by_assembly(@after)),
-    Replacements.of(@links.map(link => (copy link.from, copy link.to))),
+    Replacements.of(@links.map(link => replacements.Row {
+      old_number: link.from,
+      new_number: link.to,
+    })),
   )
   numbers = @numbers()
   var rows = Map.of(

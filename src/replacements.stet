@@ -2,25 +2,40 @@
 import graph
 import ./sheet { Mistake, Sheet }
 
-// For each old number, the new ones in its rows.
-type Links = Map<Text, List<Text>>
+// What a row's `use_up` cell says.
+pub type UseUp = yes | no | empty
+
+// Either number may be in several rows.
+pub data Row { old_number: Text, new_number: Text, use_up: UseUp = :empty }
+
+// The new numbers in one old number's rows, by what each row's `use_up` says.
+data NewNumbers { yes: List<Text> = [], no: List<Text> = [], empty: List<Text> = [] }
 
 pub type Replacements {
-  replaced_by: Links,
-  used_up_by: Links = Map(),           // Just the rows whose `use_up` is yes.
-  refused: Set<(Text, Text)> = Set(),  // The rows whose `use_up` is written as no.
-  families: Map<Text, Text>,
+  by_old_number: Map<Text, NewNumbers>,
+  families: Map<Text, Text>,  // The answers of `family`, which are worked out once.
 }
 
-// Each row is an old number and a new one. Either may be in several rows.
-pub fn Replacements.of(rows: [(Text, Text)]) -> Replacements {
-  var replaced_by = Links()
+pub fn Replacements.of(rows: [Row]) -> Replacements {
+  var by_old_number = Map<Text, NewNumbers>()
+  for row in rows {
+    edit listed = by_old_number.get_or_insert(row.old_number, NewNumbers {})
+    match row.use_up {
+      :yes => listed.yes.push(row.new_number)
+      :no => listed.no.push(row.new_number)
+      :empty => listed.empty.push(row.new_number)
+    }
+  }
+
+  Replacements { by_old_number, families: families_of(rows) }
+}
+
+fn families_of(rows: [Row]) -> Map<Text, Text> {
   var families = Map<Text, Text>(), related = graph.UnionFind.new()
-  for (old_number, new_number) in rows {
-    replaced_by.get_or_insert(old_number, []).push(new_number)
+  for row in rows {
     _ = related.union(
-      families.position_or_insert(old_number, ""),
-      families.position_or_insert(new_number, ""),
+      families.position_or_insert(row.old_number, ""),
+      families.position_or_insert(row.new_number, ""),
     )
   }
 
@@ -28,33 +43,27 @@ pub fn Replacements.of(rows: [(Text, Text)]) -> Replacements {
     families.value_at(at) = copy families.key_at(first)
   }
 
-  Replacements { replaced_by, families }
+  families
 }
 
 // Only a plan reads `use_up`. A report ignores it, like any other column.
 pub fn parse(text: Str, is_for_plan: Bool = false) -> Replacements {
   columns: List<Str> = if is_for_plan { ["old", "new", "use_up"] } else { ["old", "new"] }
-  var sheet = Sheet.open(text, columns), rows = List<(Text, Text)>()
-  var used_up_by = Links(), refused = Set<(Text, Text)>()
+  var sheet = Sheet.open(text, columns), rows = List<Row>()
   if not sheet.has_columns(["old", "new"]) {
     fail Mistake { line: 1, message: "expected the columns old and new" }
   }
 
   while sheet.next() {
-    (old_number, new_number) = (sheet.part_number("old"), sheet.part_number("new"))
-    match use_up_in(sheet) {
-      :yes => used_up_by.get_or_insert(old_number, []).push(new_number)
-      :no => refused.add((old_number, new_number))
-      :empty => {}
-    }
-
-    rows.push((old_number, new_number))
+    rows.push(Row {
+      old_number: sheet.part_number("old"),
+      new_number: sheet.part_number("new"),
+      use_up: use_up_in(sheet),
+    })
   }
 
-  Replacements { ..Replacements.of(rows), used_up_by, refused }
+  Replacements.of(rows)
 }
-
-type UseUp = yes | no | empty
 
 fn use_up_in(sheet: Sheet) -> UseUp {
   written = sheet.cell("use_up")
@@ -68,21 +77,31 @@ fn use_up_in(sheet: Sheet) -> UseUp {
 }
 
 // The other numbers that replace this one, directly or through a chain of rows, in order.
-pub fn Replacements.successors(self, number: Text) -> List<Text> { follow(@replaced_by, number) }
-
-// Those of its successors that `yes` rows alone lead to, in order.
-pub fn Replacements.takers(self, number: Text) -> List<Text> { follow(@used_up_by, number) }
-
-// Whether a row straight from one number to another says no, and no such row says yes.
-pub fn Replacements.forbids(self, old_number: Text, new_number: Text) -> Bool {
-  old_number != new_number
-    and @refused.has((old_number, new_number))
-    and not (@used_up_by.get(old_number) is some(takers) and takers.has(new_number))
+pub fn Replacements.successors(self, number: Text) -> List<Text> {
+  @follow(number, listed => listed.yes + listed.no + listed.empty)
 }
 
-fn follow(links: Links, number: Text) -> List<Text> {
-  if not links.has(number) { return [] }
-  reached = graph.reachable([number], earlier => links.get(earlier) else List<Text>())
+// Those of its successors that `yes` rows alone lead to, in order.
+pub fn Replacements.takers(self, number: Text) -> List<Text> {
+  @follow(number, listed => listed.yes)
+}
+
+// Whether a row straight from one number to another says no, and no such row says yes. This only
+// matters for a subassembly that's built, whose stock would otherwise serve its new number. What's
+// bought goes by `takers` alone, so a chain of `yes` rows uses it up even past a `no`.
+pub fn Replacements.forbids(self, old_number: Text, new_number: Text) -> Bool {
+  old_number != new_number
+    and @by_old_number.get(old_number) is some(listed)
+    and listed.no.has(new_number)
+    and not listed.yes.has(new_number)
+}
+
+fn Replacements.follow(self, number: Text, next: fn(NewNumbers) -> List<Text>) -> List<Text> {
+  if not @by_old_number.has(number) { return [] }
+  reached = graph.reachable([number], earlier => {
+    if @by_old_number.get(earlier) is some(listed) { next(listed) } else { List<Text>() }
+  })
+
   reached.keys().filter(later => later != number).sorted()
 }
 

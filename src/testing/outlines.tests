@@ -31,7 +31,7 @@ pub fn outline_file(outline: Str) -> Text {
 pub fn compared(before: Str, after: Str, replaced: Str = "") -> Comparison {
   rows = replaced.words().map(word => {
     (old_number, some(new_number)) = word.cut('>') else panic("a replacement needs a >")
-    (copy old_number, copy new_number)
+    replacements.Row { old_number, new_number }
   })
 
   compare(revision_of(before), revision_of(after), Replacements.of(rows))

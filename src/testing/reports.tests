@@ -8,7 +8,8 @@ import ./random_lists { Revisions, by_assembly }
 pub fn report_from(old_file: Str, new_file: Str, replaced: [(Text, Text)]) -> Text {
   old_revision = revision_in(old_file)
   new_revision = revision_in(new_file)
-  report.render(comparison.compare(old_revision, new_revision, Replacements.of(replaced)))
+  rows = replaced.map(row => replacements.Row { old_number: row.0, new_number: row.1 })
+  report.render(comparison.compare(old_revision, new_revision, Replacements.of(rows)))
 }
 
 pub fn report_of(lists: Revisions) -> Text {
