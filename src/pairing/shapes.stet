@@ -55,7 +55,7 @@ pub fn Catalog.shapes_of(
 fn Catalog.shape_of(edit self, take outline: Outline) -> Shape {
   outline.parts.sort()
   outline.subassemblies.sort()
-  inner = outline.subassemblies.map(line => @height(line.shape))
-  height = if inner.max() is some(tallest) { tallest + 1 } else { 0 }
+  var height = 0
+  for line in outline.subassemblies { height = max(height, @height(line.shape) + 1) }
   @heights.position_or_insert(outline, height)
 }
