@@ -105,6 +105,7 @@ pub fn Quantity.minus(self, other: Quantity) -> Quantity {
 pub fn Quantity.times(self, other: Quantity) -> Quantity {
   claim result.value() * unit(0) == @value() * other.value()
   claim result.value() == multiplied(@value(), other.value())
+  claim if @value() > 0 and other.value() > 0 { result.value() > 0 }
 
   places: Size = @places + other.places
   proof unit_products(@places, other.places)

@@ -11,7 +11,9 @@ pub data Line { assembly: Text, part: Text, quantity: Quantity } where not quant
 
 pub type Revision {
   pub readonly product: Text,
-  pub readonly assemblies: Map<Text, Contents>,  // Without the lines whose quantity is 0.
+  // The product, and the subassemblies that are built for it, without their lines of 0. One that's
+  // bought, has no other lines or isn't used is left out, so it's a part if anything takes it.
+  pub readonly assemblies: Map<Text, Contents>,
   pub readonly bottom_up: List<Text>,  // The assemblies, each after all those that it contains.
   totals: Map<Text, Quantity>,
 }
@@ -51,9 +53,8 @@ pub Refusal is Shown {
   }
 }
 
-// Lines that repeat a part in one assembly are added together. A line with a quantity of 0 counts
-// in finding a loop and the finished product, and is then left out. So is all that's inside the
-// `bought` subassemblies, which leaves them as parts, and any assembly that's then unused.
+// Lines that repeat a part in one assembly are added together. Every line counts in finding a loop
+// and the finished product, even one that `only_built` then leaves out.
 pub fn Revision.of(lines: [Line], bought: Set<Text> = Set()) -> Revision {
   // A list with a loop is refused for that reason, and a loop that's shown is in the list.
   claim every chain: List<Text> {
@@ -95,51 +96,9 @@ pub fn Revision.of(lines: [Line], bought: Set<Text> = Set()) -> Revision {
   }
 
   product = find_product(written)
-  var ours = without_zeros(written, product)
-  ours.retain((number, _) => number == product or not bought.has(number))
-  prove every assembly: Text {
-    if ours.has(assembly) or not bought.has(assembly) {
-      every part: Text { held(ours, assembly, part) == listed(lines, assembly, part) }
-    }
-  }
-
-  our_order = order.filter(number => ours.has(number))
-  keeping_used(product, ours, our_order)
-}
-
-// An assembly with a total of 0 is left out altogether, or it could take a used one's partner.
-fn keeping_used(product: Text, take assemblies: Map<Text, Contents>, order: [Text]) -> Revision {
-  proved require is_bottom_up(assemblies, order), assemblies.has(product)
-  proved require every number, contents in assemblies {
-    number == product or has_something(contents)
-  }
-
-  proved require every assembly: Text {
-    every part: Text { held(assemblies, assembly, part) >= 0 }
-  }
-
-  claim result.product == product
-  claim every number: Text {
-    result.assemblies.has(number) == ((old assemblies).has(number) and result.needs(number) > 0)
-  }
-
-  claim every number, contents in result.assemblies {
-    identical(contents, (old assemblies)[number])
-  }
-
-  totals = multiply_down(product, assemblies, order)
-  assemblies.retain((number, _) => totals.get(number) is some(total) and not total.is_zero())
-  prove every number: Text {
-    assemblies.has(number) == ((old assemblies).has(number) and amount(totals, number) > 0)
-  }
-
+  assemblies = only_built(written, order, product, bought)
   bottom_up = order.filter(number => assemblies.has(number))
-  prove every part: Text {
-    taken_by(bottom_up, assemblies, totals, part) == taken_by(order, old assemblies, totals, part)
-  } by {
-    unused_take_nothing(order, old assemblies, assemblies, totals, part)
-  }
-
+  totals = multiply_down(product, assemblies, bottom_up)
   Revision { product, assemblies, bottom_up, totals }
 }
 
@@ -214,56 +173,80 @@ fn gather(lines: [Line]) -> Map<Text, Contents> {
   assemblies
 }
 
-// What has nothing left in it is a part that's bought, such as a motor with a drawing listed below.
-fn without_zeros(written: Map<Text, Contents>, product: Text) -> Map<Text, Contents> {
-  proved require written.has(product)
+// Keeps what's built for the product, and is the only step that leaves anything out. It works from
+// the top down, so it knows whether an assembly is used by the time that it gets there. One that
+// isn't has to go altogether, or it could take a used one's partner.
+fn only_built(
+  take written: Map<Text, Contents>,
+  bottom_up: [Text],
+  product: Text,
+  bought: Set<Text>,
+) -> Map<Text, Contents> {
+  proved require is_bottom_up(written, bottom_up), written.has(product)
   proved require every assembly: Text {
     every part: Text { held(written, assembly, part) >= 0 }
   }
 
-  claim result.has(product)
-  claim every number, contents in result {
-    written.has(number) and (number == product or has_something(contents))
-  }
-
-  claim every assembly: Text {
-    every part: Text {
-      held(result, assembly, part) == held(written, assembly, part)
-        and holds(result, assembly, part) == (held(written, assembly, part) > 0)
+  claim result.has(product) and are_all_used(result, product)
+  claim are_kept_from(old written, result, product, bought)
+  claim every number: Text {
+    if goes_into_any(result, number) and not result.has(number) {
+      is_part(old written, bought, number)
     }
   }
 
-  var assemblies = Map<Text, Contents>()
-  for number, contents in written {
-    invariant _rest.has(product) or assemblies.has(product)
-    invariant every done, kept in assemblies {
-      written.has(done) and not _rest.has(done) and (done == product or has_something(kept))
-    }
-
-    invariant every done: Text {
-      _rest.has(done) or every part: Text {
-        held(assemblies, done, part) == held(written, done, part)
-          and holds(assemblies, done, part) == (held(written, done, part) > 0)
+  var built = Map<Text, Contents>(), used = Set<Text>()
+  for at, number in reverse bottom_up {
+    invariant every each: Text { written.has(each) == bottom_up[..at].has(each) }
+    invariant every each, contents in written { identical(contents, (old written)[each]) }
+    invariant built.has(product) or written.has(product)
+    invariant every each: Text { not (built.has(each) and written.has(each)) }
+    invariant are_all_used(built, product) and are_kept_from(old written, built, product, bought)
+    invariant every each: Text {
+      if written.has(each) {
+        used.has(each) == goes_into_any(built, each)
+      } else {
+        built.has(each) or not goes_into_any(built, each) or is_part(old written, bought, each)
       }
     }
 
-    prove every part: Text { amount(contents, part) == held(written, number, part) }
-    used = used_lines(contents)
-    if number == product or not used.is_empty() { assemblies[number] = used }
+    // What has nothing left in it is a part, such as a motor with only a drawing listed below it.
+    contents = used_lines(written.swap_remove(number) else panic("the order has it once"))
+    is_built =
+      number == product or (used.has(number) and not bought.has(number) and not contents.is_empty())
+    if not is_built { continue }
+
+    spec used_earlier = used
+    for part, _ in contents {
+      invariant every each: Text {
+        used.has(each)
+          == (used_earlier.has(each)
+            or (written.has(each) and contents.has(each) and not _rest.has(each)))
+      }
+
+      if written.has(part) { used.add(part) }
+    }
+
+    spec earlier = built
+    built[number] = contents
+    prove every each: Text {
+      goes_into_any(built, each) == (goes_into_any(earlier, each) or held(built, number, each) > 0)
+    }
   }
 
-  assemblies
+  built
 }
 
-fn used_lines(contents: Contents) -> Contents {
+fn used_lines(take contents: Contents) -> Contents {
   proved require every part: Text { amount(contents, part) >= 0 }
   claim result.is_empty() or has_something(result)
   claim every part: Text {
-    amount(result, part) == amount(contents, part)
-      and result.has(part) == (amount(contents, part) > 0)
+    amount(result, part) == amount(old contents, part)
+      and result.has(part) == (amount(old contents, part) > 0)
   }
 
-  contents.filter((_, quantity) => not quantity.is_zero())
+  contents.retain((_, quantity) => not quantity.is_zero())
+  contents
 }
 
 fn order_bottom_up(assemblies: Map<Text, Contents>) -> List<Text> {
@@ -365,7 +348,7 @@ fn multiply_down(
   assemblies: Map<Text, Contents>,
   bottom_up: [Text],
 ) -> Map<Text, Quantity> {
-  proved require is_bottom_up(assemblies, bottom_up)
+  proved require is_bottom_up(assemblies, bottom_up), are_all_used(assemblies, product)
   proved require every assembly: Text {
     every part: Text { held(assemblies, assembly, part) >= 0 }
   }
@@ -377,6 +360,9 @@ fn multiply_down(
   }
 
   claim every number: Text { amount(result, number) >= 0 }
+  claim every number: Text {
+    (amount(result, number) > 0) == (number == product or goes_into_any(assemblies, number))
+  }
 
   var totals = Map<Text, Quantity>()
   totals[product] = Quantity.whole(1)
@@ -388,9 +374,20 @@ fn multiply_down(
     }
 
     invariant every number: Text { amount(totals, number) >= 0 }
+    invariant amount(totals, product) > 0
+    invariant every user in bottom_up[at..] {
+      every number: Text {
+        if held(assemblies, user, number) > 0 { amount(totals, number) > 0 }
+      }
+    }
+
+    invariant every number: Text {
+      if amount(totals, number) > 0 { number == product or goes_into_any(assemblies, number) }
+    }
 
     spec earlier = totals
-    count = totals.get(assembly) else Quantity.whole(0)  // It may be unused.
+    count = copy totals[assembly]
+    prove count.value() > 0
     add_multiple(edit totals, assemblies[assembly], count)
     prove every user in bottom_up[at..] { not holds(assemblies, assembly, user) }
     prove every user in bottom_up[at..] { amount(totals, user) == amount(earlier, user) }
@@ -407,6 +404,12 @@ fn add_multiple(edit totals: Map<Text, Quantity>, contents: Contents, count: Qua
   claim every number: Text {
     amount(totals, number)
       == amount(old totals, number) + multiplied(count.value(), amount(contents, number))
+  }
+
+  claim every number: Text {
+    if count.value() > 0 and amount(contents, number) > 0 {
+      amount(totals, number) > amount(old totals, number)
+    }
   }
 
   for part, quantity in contents { add_quantity(edit totals, part, count.times(quantity)) }

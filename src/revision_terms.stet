@@ -45,6 +45,38 @@ spec fn holds(assemblies: Map<Text, Contents>, assembly: Text, part: Text) -> Bo
   assemblies.get(assembly) is some(contents) and contents.has(part)
 }
 
+spec fn goes_into_any(assemblies: Map<Text, Contents>, number: Text) -> Bool {
+  any user: Text { held(assemblies, user, number) > 0 }
+}
+
+spec fn are_all_used(assemblies: Map<Text, Contents>, product: Text) -> Bool {
+  every number: Text {
+    if assemblies.has(number) { number == product or goes_into_any(assemblies, number) }
+  }
+}
+
+// Whether it's marked as bought, or has only lines of 0.
+spec fn is_part(written: Map<Text, Contents>, bought: Set<Text>, number: Text) -> Bool {
+  bought.has(number) or every part: Text { held(written, number, part) == 0 }
+}
+
+// Whether each that's kept is one to build, and has all of its written lines but those of 0.
+spec fn are_kept_from(
+  written: Map<Text, Contents>,
+  kept: Map<Text, Contents>,
+  product: Text,
+  bought: Set<Text>,
+) -> Bool {
+  every number, contents in kept {
+    written.has(number)
+      and (number == product or (has_something(contents) and not bought.has(number)))
+      and every part: Text {
+        amount(contents, part) == held(written, number, part)
+          and contents.has(part) == (held(written, number, part) > 0)
+      }
+  }
+}
+
 // Whether `order` has each assembly once, after all those that it contains.
 spec fn is_bottom_up(assemblies: Map<Text, Contents>, order: [Text]) -> Bool {
   (every number: Text { order.has(number) == assemblies.has(number) })

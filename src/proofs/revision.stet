@@ -23,30 +23,6 @@ proof fn descends(assemblies: Map<Text, Contents>, order: [Text], chain: [Text],
   if steps > 1 { descends(assemblies, order, chain, steps - 1) }
 }
 
-// Leaving out assemblies whose total is 0 doesn't alter how much of a part is taken.
-proof fn unused_take_nothing(
-  users: [Text],
-  all: Map<Text, Contents>,
-  kept: Map<Text, Contents>,
-  totals: Map<Text, Quantity>,
-  part: Text,
-) {
-  require every user in users {
-    if kept.has(user) {
-      held(kept, user, part) == held(all, user, part)
-    } else {
-      amount(totals, user) == 0
-    }
-  }
-
-  claim taken_by(users.filter(user => kept.has(user)), kept, totals, part)
-    == taken_by(users, all, totals, part)
-
-  if users.size > 0 {
-    unused_take_nothing(users[..users.size - 1], all, kept, totals, part)
-  }
-}
-
 // A list of n items that has each of n numbers has none of them twice.
 proof fn has_no_repeats(order: [u32]) {
   require order.size <= 1 << 32, every n in 0..order.size { order.has(u32(n)) }
