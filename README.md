@@ -1,13 +1,44 @@
 # bomdiff
 
-Compares two revisions of a nested parts list, and separates the parts that only moved between
-subassemblies from real changes in what must be bought. It can also plan what to buy and cancel for a
-batch of the new revision.
+When engineering reorganizes a product's parts list, purchasing needs to know what that really
+changes. bomdiff compares the old revision of the list with the new one, and separates the parts
+that only moved between subassemblies from real changes in what must be bought. It can also plan
+what to buy, build and cancel for a batch of the new revision.
 
-    stet build    # writes the program to tmp/main
+## Comparing two revisions
+A parts list is a CSV file. This is the start of examples/bike-a.csv:
+
+```
+level,part,quantity
+0,BIKE-A,
+1,FRAME-SET,1
+2,FRAME,1
+2,FORK,1
+2,BOLT-M5,6
+2,REFLECTOR,1
+1,WHL-100,2
+2,RIM,1
+2,SPOKE,32
+```
+
+The first row is the finished product, and each other row goes into the nearest row above it that's
+one level up. So this bike has two wheels, and each wheel takes 32 spokes.
+
+You can also give a table of the part numbers that replace others, such as
+examples/replacements.csv. Its `use_up` column is optional, and only matters to a plan.
+
+```
+old,new,use_up
+GRIP,GRIP-CORK,yes
+```
+
+From the top of this project, build the program. Then give it the old revision, the new one and, if
+you have one, the table:
+
+    stet build
     tmp/main examples/bike-a.csv examples/bike-b.csv examples/replacements.csv
 
-The arguments are the old revision, the new one and, if you have one, a table of replacements.
+It prints this report:
 
 ```
 BIKE-A -> BIKE-B
@@ -39,111 +70,143 @@ No longer needed
   GRIP (replaced by GRIP-CORK)
 ```
 
-Every amount is per finished unit. Under each part are the changes that add up to its net change.
-`(2 x 32 -> 2 x 36)` means that there are two of that assembly, and each took 32 and now takes 36.
-
-Where several subassemblies have the same contents, one with the very same parts is paired before
-one with replaced parts. Then the table decides, and then where each sits. **Ties that remain may go
-by number,** which can show a wrong renumbering or move. A row in the table, from the old
-subassembly to the new, settles them.
+Every amount is for one finished unit, and the report has three sections.
+- **Structural changes** says how the list was reorganized. The program pairs each old assembly with
+  a new one by their contents, so it can follow one whose number has changed.
+- **Net change per finished unit** lists the parts of which you must buy more or less. The changes
+  under each part add up exactly to its net change. `(2 x 32 -> 2 x 36)` means that there are two of
+  that assembly, and that each took 32 and now takes 36. The bolts aren't here, since they only
+  moved.
+- **No longer needed** lists the parts that you bought before, and that the new revision doesn't use
+  anywhere.
 
 The exit code is 0 if there's a report or a plan, 1 if a file's contents are refused, 2 for a wrong
 command line or a file that can't be read as UTF-8 text, and 3 if the output couldn't be written.
 
 ## Planning a batch
-`--build N` prints a CSV plan for building N of the new revision, in place of the report. N is a
-whole number from 1 up. Add `--stock FILE` to say what's on hand and on order.
+With `--build N`, the program prints a plan for building N of the new revision, in place of the
+report. N is a whole number from 1 up. Add `--stock FILE` to say what's on hand and on order, as
+examples/stock.csv does:
+
+```
+part,on_hand,on_order
+GRIP,30,100
+GRIP-CORK,10,
+BELL,12,50
+SPOKE,1200,2000
+BOLT-M5,250,100
+WHL-100,6,
+TAPE,20.5,
+```
+
+This command plans 50 bikes:
 
     tmp/main examples/bike-a.csv examples/bike-b.csv examples/replacements.csv \
       --build 50 --stock examples/stock.csv
 
-There's a row for each part or subassembly that either revision uses. These are some of
-examples/plan.csv:
+The plan is a CSV file, with a row for each part or subassembly that either revision uses:
 
 ```
 part,unit,need,from_others,from_stock,from_orders,buy,build,cancel,given,left,note
+BAR,,50,0,0,0,50,0,0,0,0,
 BELL,,0,0,0,0,0,0,50,0,12,
 BOLT-M5,,300,0,250,50,0,0,50,0,0,
+BRAKES,,50,0,0,0,0,50,0,0,0,
+CABLE,,75,0,0,0,75,0,0,0,0,
+COCKPIT,,50,0,0,0,0,50,0,0,0,
+FORK,,50,0,0,0,50,0,0,0,0,
+FRAME,,50,0,0,0,50,0,0,0,0,
+FRAME-SET,,50,0,0,0,0,50,0,0,0,
 GRIP,,0,0,0,0,0,0,100,30,0,
 GRIP-CORK,,100,30,10,0,60,0,0,0,0,30 GRIP
+HUB,,100,0,0,0,100,0,0,0,0,
+LEVER,,100,0,0,0,100,0,0,0,0,
+REFLECTOR,,100,0,0,0,100,0,0,0,0,
+RIM,,100,0,0,0,100,0,0,0,0,
 SPOKE,,3600,0,1200,2000,400,0,0,0,0,
+TAPE,,190,0,20.5,0,169.5,0,0,0,0,
 WHL-100,,0,0,0,0,0,0,0,0,6,
 WHL-200,,100,0,0,0,0,100,0,0,0,
 ```
 
-A `need` is met from other numbers' stock on hand (`from_others`, which `note` spells out), then
-from its own stock, and then from its own orders. The rest is to `buy` or `build`, and only the
-subassemblies that are still to be built need their contents. `cancel` is the number's unused
-orders, `given` is its stock that others took, and `left` is its unused stock. `unit` is the first
-that the old list, the new one or the stock gives it. Nothing is rounded.
+A `need` is met first from other numbers' stock on hand (`from_others`, which `note` spells out),
+then from the number's own stock, and then from its own orders. The rest is to `buy` or `build`, and
+only the subassemblies that are still to be built need their contents. Here the 100 cork grips come
+from 30 old grips, 10 in stock and 60 to buy.
 
-Stock and orders serve their own number, with two exceptions:
-- **Old subassemblies.** If the old revision builds a number and the new doesn't buy it, its stock
-  and orders are of the old design. They serve only the subassembly that it's paired with, and only
-  if that has the same contents in the same quantities, with each subassembly in it paired and
-  unchanged too. A replaced part or a different unit is a change. A new assembly number isn't, but
-  orders never serve another number. The six WHL-100 above are left, since WHL-200 has more spokes.
-  To say that a new number is a change, give a row straight from the old one to it with `use_up`
-  written as `no`, as in `DOOR-LEFT,DOOR-RIGHT,no`. That changes whatever holds it too. An empty
-  cell doesn't do this, and a `yes` row for the same two numbers wins. The report is unaffected.
-- **Using up.** A part that's no longer needed gives its stock on hand, one for one, to the bought
-  parts that replace it through rows whose `use_up` is `yes`, chains included, unless the two have
-  different units. Givers go in order of their numbers, and each fills its takers in that order too.
+`cancel` is the number's unused orders, `given` is its stock that others took, and `left` is its
+unused stock. `unit` is the first unit that the old list, the new one or the stock gives it. Nothing
+is rounded.
 
-A plan has four limits:
-- There are no dates, so an order counts however late it will arrive.
-- All of the stock is taken to be for this batch. An order that another batch or product needs may
-  be shown under `cancel`.
-- Pairing is a guess. A wrong one can leave old subassemblies unused, cancel their orders and buy
-  parts to build them again. The report shows which assemblies were taken to be renumbered.
-- **Without a `no` row, mirror images pass for one design.** If DOOR-RIGHT takes the place of
-  DOOR-LEFT with the same parts, the left doors on hand serve as right ones.
+### Whose stock is used
+Stock and orders serve their own number, with two exceptions.
 
-## The files
-All are comma-separated CSV with a header row. Columns are found by name, ignoring case, spaces,
-underscores, hyphens and slashes, so `On Order` is `on_order` and `Make/Buy` is `make_buy`. Two
-headings for one column that's read are refused. **Any other heading, such as `Units`, is ignored,**
-with no warning.
+**An old part can be used up.** A part that's no longer needed gives its stock on hand, one for one,
+to the bought parts that replace it through rows whose `use_up` is `yes`. Chains of such rows count
+too, but nothing is given if the two parts have different units. The old parts give in order of
+their numbers, and each fills the parts that replace it in that order too.
 
-A parts list has either of two layouts:
+**An old subassembly only serves the same design.** If the old revision builds a number and the new
+one doesn't buy it, its stock and orders are of the old design. They serve only the subassembly that
+it's paired with, and only if that is unchanged. It must have the same contents in the same
+quantities, with each subassembly in it paired and unchanged too. The six WHL-100 above are left,
+since WHL-200 has more spokes.
 
-| Columns | Each row |
+A replaced part or a different unit is a change. A new assembly number isn't, though orders never
+serve another number. To say that a new number is a change, give the table a row straight from the
+old number to the new with `use_up` written as `no`, as in `DOOR-LEFT,DOOR-RIGHT,no`. That changes
+whatever holds it too, but doesn't affect the report. An empty cell doesn't do this, and a `yes` row
+for the same two numbers wins.
+
+## The files in detail
+Every file is comma-separated CSV with a header row. Columns are found by name, ignoring case,
+spaces, underscores, hyphens and slashes, so `On Order` is `on_order` and `Make/Buy` is `make_buy`.
+A file is refused if it has two headings for a column that's read. Other columns are ignored.
+
+### Parts lists
+A parts list has either of two layouts.
+
+| Columns | What a row means |
 |-|-|
-| `level,part,quantity` | goes into the nearest row above it that's one level up. The first row is the finished product. A subassembly that's used again may list its contents again, or leave them out. |
-| `assembly,part,quantity` | puts a part or a subassembly into an assembly, in any order. The finished product is the one assembly that nothing contains. |
+| `level,part,quantity` | The row goes into the nearest row above it that's one level up, and the first row is the finished product. A subassembly that's used again may list its contents again, or leave them out. |
+| `assembly,part,quantity` | The row puts a part or a subassembly into an assembly, and the rows may be in any order. The finished product is the one assembly that nothing contains. |
 
-A file with both `level` and `assembly` is read by level, and refused if the two disagree.
+A file with both `level` and `assembly` is read by level, and is refused if the two disagree.
 
 A quantity is for one of the assembly that it goes into, and may be a decimal such as 0.25. A
-subassembly that the product reaches only through rows of 0 isn't in that revision, though its rows
-are still checked, and their marks and units still count.
+negative one is refused, and so is an empty one, except on the finished product's row. A quantity of
+0 means that the part isn't used there. A subassembly that the product reaches only through rows of
+0 isn't in that revision, though its rows are still checked, and their marks and units still count.
 
-**Repeated rows** are added together, so in a list by assembly, give a shared subassembly's rows
-just once. Such a list is refused if it has a subassembly in which every row is given more than
-once, with the same part and an equal quantity, in any order:
+An assembly that contains itself is refused, and the message shows the loop:
+
+    bomdiff: loop.csv: assembly AXLE contains itself: AXLE -> HUB -> AXLE
+
+### Repeated rows
+Repeated rows are added together, so in a list by assembly, give a shared subassembly's rows just
+once. Such a list is refused if it has a subassembly in which every row is given more than once,
+with the same part and an equal quantity, in any order:
 
     bomdiff: old.csv: every row of WHEEL is given more than once: give a subassembly's rows once, or add the quantities into one row
 
-Rows with a quantity of 0 are left out of that test, and a subassembly with no others passes it. It
-doesn't apply to the finished product, or to a list by level. The file can't say which rows are
-copies, so the rule has two limits. A subassembly that really takes two of everything, in a row for
-each, is refused. And if the copies differ, so that some row is given only once, they're all added
-with no warning.
+Rows with a quantity of 0 are left out of that test, and a subassembly with no others passes it. The
+test doesn't apply to the finished product, or to a list by level.
 
-**Units** go in an optional `unit` column, in either layout, which gives the unit of that row's part
-or subassembly. They're trimmed, and A to Z match a to z. If one number has two different units,
-within a file or between the two, the comparison is refused. The message gives the first such case:
+### Units
+Either layout may have a `unit` column, which gives the unit of that row's part or subassembly.
+Units are trimmed, and A to Z match a to z. If one number has two different units, within a file or
+between the two, the comparison is refused. The message gives the first such case:
 
     bomdiff: new.csv: line 4: CABLE has the unit "ft", but "m" on line 3 of old.csv
 
 Units are ignored on rows with a quantity of 0, and on the finished product's row. An empty cell or
-a missing column agrees with any unit, so a change of unit is missed unless both units are written.
-Nothing is converted, so `m` and `meter` differ, and the report prints no units. Different numbers
-may have different units, even a part and its replacement, or a subassembly and its new number.
+a missing column agrees with any unit. Nothing is converted, so `m` and `meter` differ, and the
+report prints no units. Different numbers may have different units, even a part and its replacement,
+or a subassembly and its new number.
 
-**Subassemblies that are bought whole** are marked in an optional `make_buy` column, in either
-layout. A cell marks that row's part or subassembly, and is `make`, `buy` or empty, trimmed and in
-any case. Anything else is refused, on any row.
+### Subassemblies that are bought whole
+Either layout may have a `make_buy` column, which marks that row's part or subassembly. A cell is
+`make`, `buy` or empty, trimmed and in any case. Anything else is refused, on any row.
 
 ```
 level,part,quantity,make_buy
@@ -156,8 +219,9 @@ level,part,quantity,make_buy
 
 This conveyor takes 2 motors, 4 bolts and no stators. A number that's marked `buy` is a part with no
 contents, to both the report and the plan. So it can be replaced, used up, `now bought` or
-`now built`, and a part that's left only inside it is no longer needed. `make` changes nothing else,
-so a number with no contents is still bought.
+`now built`, and a part that's left only inside it is no longer needed. The rows inside it are still
+checked like any others, and a fault in them refuses the list. `make` changes nothing else, so a
+number with no contents is still bought.
 
 A mark holds for its number throughout that list, and an empty cell agrees with either mark. Marks
 are ignored on rows with a quantity of 0, and on the finished product's row. The two revisions may
@@ -165,29 +229,65 @@ mark a number differently, but one list can't mark it both ways:
 
     bomdiff: new.csv: line 4: PUMP is marked buy, but make on line 2
 
-The column has a limit: **a change inside a bought subassembly isn't reported,** at any depth, and
-its stock and orders still serve it. For such a change to show, give the subassembly a new number.
-The rows inside it are still checked like any others, for loops, repeats, marks and units.
+### The table of replacements
+The table has the columns `old,new`. A number may be in several rows, and chains are followed. A
+plan also reads an optional `use_up` column, whose cells are `yes`, `no` or empty, in any case. It
+refuses anything else there. For a part, an empty cell is the same as `no`.
 
-**Characters that can't be seen** don't make another part. In every part and assembly number, in all
-the files, U+00AD, U+200B, U+200C, U+200D, U+2060 and U+FEFF are dropped, and U+00A0 is read as a
-plain space. The number is then trimmed, and is compared and printed in that form. One that's left
-empty is refused, and so is one with a control character or a direction mark in it. Any other
-difference still makes another part, such as case, a second space, another kind of space or a
-lookalike letter. None of those six is dropped from a unit, a quantity or a heading.
+### The stock file
+The stock file has the columns `part,on_hand`, and may have `on_order` and `unit`. An empty amount
+is 0, and a number's rows are added. A valid row is ignored if both amounts are 0, or if its number
+isn't in the plan. The other rows' units join the check for two units.
 
-The replacements have the columns `old,new`. A number may be in several rows, and chains are
-followed. A plan also reads an optional `use_up` column: `yes`, `no` or empty, in any case. It
-refuses anything else there. For a part, empty is the same as `no`.
+### Part numbers
+Characters that can't be seen don't make another part. In every part and assembly number, in all the
+files, U+00AD, U+200B, U+200C, U+200D, U+2060 and U+FEFF are dropped, and U+00A0 is read as a plain
+space. The number is then trimmed, and is compared and printed in that form. One that's left empty
+is refused, and so is one with a control character or a direction mark in it.
 
-**The stock file** has the columns `part,on_hand`, and optionally `on_order` and `unit`. An empty
-amount is 0, and a number's rows are added. A valid row is ignored if both amounts are 0, or if its
-number isn't in the plan, so a mistyped number gives no warning. The other rows' units join the
-check for two units.
+Any other difference still makes another part, such as case, a second space, another kind of space
+or a lookalike letter. None of those six characters is dropped from a unit, a quantity or a heading.
 
-An assembly that contains itself is refused:
+## Limits
+**Some mistakes in the input give no warning.**
+- Only the last `--stock` or `--build` counts, so put all of your stock in one file.
+- A heading that isn't known, such as `Units`, is ignored with its column. So is a stock row whose
+  number is mistyped.
+- Two ditto marks (`"`) in a column of notes can swallow a row, since CSV reads all that's between
+  them as one cell.
+- A change of unit is missed unless both units are written.
+- A file can't say which rows are copies. If a subassembly's rows are given twice but differ, so
+  that some row is given only once, they're all added. And a subassembly that really takes two of
+  everything, in a row for each, is refused in a list by assembly.
 
-    bomdiff: loop.csv: assembly AXLE contains itself: AXLE -> HUB -> AXLE
+**Pairs and moves are guesses.** They never alter a net change in the report.
+- Where several subassemblies have the same contents, a tie may go by their numbers, which can show
+  a wrong renumbering or move. A row in the table, from the old subassembly to the new, settles it.
+- A shared fastener may be shown moving the wrong way, and so make up a split.
+- In a plan, a wrong pairing can leave old subassemblies unused, cancel their orders and buy parts
+  to build them again. The report shows which assemblies were taken to be renumbered.
+- Without a `no` row, mirror images pass for one design. If DOOR-RIGHT takes the place of DOOR-LEFT
+  with the same parts, the left doors on hand serve as right ones.
+
+**What's inside a bought subassembly is mostly unseen.**
+- A change inside a bought subassembly isn't reported, at any depth, and its stock and orders still
+  serve it. For such a change to show, give the subassembly a new number.
+- The exception is that contents and marks which are written inside a bought or unused subassembly
+  hold for that number elsewhere. If a bought motor lists the balls in its BEARING, and the product
+  uses BEARING too, then the plan builds those bearings and buys their balls. Marking BEARING `buy`
+  prevents that.
+
+**A plan only knows about this batch.**
+- There are no dates, so an order counts however late it will arrive.
+- All of the stock is taken to be for this batch. An order that another batch or product needs may
+  be shown under `cancel`.
+- Parts that a kit replaces are each used up as a whole kit, so their `use_up` shouldn't be `yes`.
+  If it is, 5 bolts and 5 nuts meet the need for 10 kits.
+
+**Some very large lists are slow.** Two lists of 100,000 lines usually take a second or two, for a
+report or a plan. Pairing is slower when many thousands of assemblies are both renumbered and
+edited, and slowest if they also share subassemblies at every level. Then 10,000 of them, in 100,000
+lines, take about a minute.
 
 ## What's proved and what's tested
 The proofs cover the arithmetic and the checks. **Reading the files, guessing which assemblies are
@@ -196,7 +296,7 @@ each rule below is about the rows, marks, units and stock as they were read, and
 they're printed. The proofs cover the runs that finish, and rely on the claims of Stet's `big` and
 `graph` libraries.
 
-**Proved of a parts list:**
+**These rules are proved of a parts list:**
 - Quantities are read from digits, added, subtracted, multiplied and written exactly, at any size
   (src/quantity.stet).
 - A part's total is multiplied down every level from one finished product, and added over every
@@ -218,7 +318,7 @@ they're printed. The proofs cover the runs that finish, and rely on the claims o
   - A number with two units, counting the stock's for the numbers in the plan. The two units that
     are reported do conflict (src/units.stet).
 
-**Proved of a report:**
+**These are proved of a report:**
 - A part has a net change exactly when the two revisions buy different amounts of it. It has just
   one, from the old amount to the new. So a move alone is never a purchase, and neither the pairing
   of assemblies nor the replacements can alter a net change (src/comparison.stet).
@@ -230,7 +330,7 @@ they're printed. The proofs cover the runs that finish, and rely on the claims o
 - Every assembly that a revision uses is either paired once or left unpaired, and no other is paired
   (src/pairing.stet).
 
-**Proved of a plan:**
+**These are proved of a plan:**
 - Every row balances exactly, with nothing negative. Its need is what comes from others, from stock
   and from orders, plus what's still to buy or build. All of its stock is used, given or left, and
   all of its orders are used or cancelled. What it gives is exactly what other rows take from it
@@ -244,42 +344,40 @@ they're printed. The proofs cover the runs that finish, and rely on the claims o
   (src/plan.stet). Which rows forbid it, and that this changes what holds it, are only tested. So is
   all else about which of a subassembly's stock is used.
 
-**Checked at run time:** each loop is compared with the list before it's shown. If it weren't real,
-the program would stop with a panic.
+**Loops are checked at run time.** Each loop is compared with the list before it's shown. If it
+weren't real, the program would stop with a panic.
 
-**Only tested.** A "model" here is a slow, separate version of the rules, which is compared with the
-program on random lists.
-- Reading a CSV file. Random lists give the same report in both layouts and in any order, whatever
-  other columns they have, and a loop in either layout is shown correctly. Mistakes in a file are
-  tested by examples, and headings by random spellings (src/sheet.tests).
-- That the check for repeated rows sees every row of a list by assembly. Random lists, written with
-  their rows repeated for each use, are refused or give the true report (src/repeats.tests).
-- Reading the units from the right rows, and that units which agree never alter the report, against
-  a model (src/units.tests).
-- Reading the marks from the right rows. Random marked lists give the same report and plan as if the
-  numbers marked `buy` had no contents (src/totals_model.tests, src/plan_model.tests). Which cells are
-  refused is tested by examples (src/marks.tests).
-- That the characters that can't be seen never change the result, wherever they're put in a number
+**The rest is only tested.** A "model" here is a slow, separate version of the rules, which is
+compared with the program on random lists.
+- Random lists give the same report in both layouts and in any order, whatever other columns they
+  have, and a loop in either layout is shown correctly (src/layouts.tests, src/no_difference.tests).
+  Mistakes in a file are tested by examples, and headings by random spellings (src/sheet.tests).
+- The check for repeated rows sees every row of a list by assembly. Random lists, written with their
+  rows repeated for each use, are refused or give the true report (src/repeats.tests).
+- Units are read from the right rows, and units that agree never alter the report (src/units.tests).
+- Marks are read from the right rows. Random marked lists give the same report and plan as if the
+  numbers marked `buy` had no contents (src/totals_model.tests, src/plan_model.tests). Which cells
+  are refused is tested by examples (src/marks.tests).
+- The characters that can't be seen never change the result, wherever they're put in a number
   (src/sheet.tests).
-- That the report names the right assembly for each figure, and its counts of subassemblies, splits,
-  merges and substitutions. Every printed line is compared with a model
-  (src/structure_model.tests). So is the rule that an equal loss and gain from changes of count
-  alone are one move.
-- That renumbering assemblies never shows as a purchase, and shows as nothing but a renumbering if
-  their contents tell them apart. Where old numbers are reused, a part and its replacement don't
-  tell them apart.
-- Which assemblies are paired, and which two a move joins. These are best guesses, tested by
-  examples and by making known changes (src/known_changes.tests). A wrong guess can show a
-  renumbering, a move or a split that didn't happen. It can't alter a net change, but it can alter
-  what a plan buys and cancels.
-- The rest of a plan, against a model (src/plan_model.tests): reading the stock and `use_up`, whose
-  stock serves whom and in what order, and whether an amount is printed under `buy` or `build`. That
-  includes the rules that an old design never serves a changed subassembly, and that stock isn't
-  used up in another unit.
-- That a bought part's need, plus what's inside the subassemblies taken from stock or orders, is N
-  times its new total. And that with only parts in stock or on order, moves and renumbering never
-  change what's bought or cancelled (src/plan_model.tests).
+- The report names the right assembly for each figure, and has the right counts of subassemblies,
+  splits, merges and substitutions. Every printed line is compared with a model, which also checks
+  that an equal loss and gain from changes of count alone are one move (src/structure_model.tests).
+- Renumbering assemblies never shows as a purchase, and shows as nothing but a renumbering if their
+  contents tell them apart. Where old numbers are reused, a part and its replacement don't tell them
+  apart.
+- The guesses at which assemblies are paired, and which two a move joins, are tested by examples and
+  by making known changes (src/known_changes.tests).
+- The rest of a plan is compared with a model (src/plan_model.tests). That covers reading the stock
+  and `use_up`, whose stock serves whom and in what order, and whether an amount is printed under
+  `buy` or `build`. It includes the rules that an old design never serves a changed subassembly, and
+  that stock isn't used up in another unit.
+- A bought part's need, plus what's inside the subassemblies taken from stock or orders, is N times
+  its new total. With only parts in stock or on order, moves and renumbering never change what's
+  bought or cancelled (src/plan_model.tests).
 
-Two lists of 100,000 lines usually take a second or two, for a report or a plan. Pairing is slower
-when many thousands of assemblies are both renumbered and edited, and slowest if they also share
-subassemblies at every level: 10,000 of those, in 100,000 lines, take about a minute.
+## Working on the program
+NOTES.md has the rules that must always hold, and the finer ones that this page leaves out. Start
+reading at src/main.stet. The tests are beside the code, and their shared helpers are in
+src/testing/. To check a change, run `stet prove --thorough` and then
+`stet test --thorough --scripts`.
