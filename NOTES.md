@@ -32,40 +32,30 @@ There are none.
 
 ## Other rules that a user would notice
 Reading:
-- The files are CSV, as README.md describes.
-- A column that's read can't be given twice. Other headings may repeat. A second `unit` or
-  `make_buy` in a parts list is a mistake in its header, and so is reported before any loop in it.
-- In a heading, U+00A0 counts as a space. A tab or a line break inside one makes it another heading.
-- A `make_buy` cell that isn't `make`, `buy` or empty is a mistake like a bad quantity, so it's also
-  reported before any loop in its list.
-- Once they're cleaned and trimmed, numbers are compared exactly, so `BOLT` and `bolt` are two
-  parts. A tab at either end is trimmed, even if an unseen character was beyond it.
+- Headings that aren't read may repeat. In a heading, U+00A0 counts as a space, but a tab or a line
+  break inside one makes it another heading.
+- A tab at either end of a number is trimmed, even if an unseen character was beyond it.
+- A mistake in a list's header or cells, such as a second `unit` column, a bad quantity or a bad
+  `make_buy`, is reported before any loop in that list.
 - Repeated rows, numbers marked both ways and units are only checked once all the files have been
   read, so any other mistake comes first, even one in the stock file. They're checked in that order,
   each in the old list before the new, and only the first refusal is shown.
-- Faults inside a bought subassembly refuse the list, though they couldn't alter a total. That
-  includes rows that are all repeated, and two listings with different contents.
-- A quantity of 0 means that the part isn't used there. A negative or empty one is refused.
 - A line with a quantity of 0 can still close a loop, keeps what it names from being a second top
   assembly, and counts when two listings of an assembly are compared. It has no other effect.
-- Only a row's own quantity of 0 makes its mark and its unit ignored. Those on a row below it still
-  hold, and the rows below it are checked like any others.
 - A list with several top assemblies is refused, and so is an indented one that gives a subassembly
-  different contents in two places.
-- A file with both a `level` and an `assembly` column is read by level. It's refused if a row below
-  the first names an assembly other than the one that the levels put it in. An `assembly` cell
-  there that's empty, or has only unseen characters, names none.
+  different contents in two places, even inside a bought one.
+- Where a list has both a `level` and an `assembly` column, the first row's `assembly` isn't
+  checked. Nor is one that's empty, or has only unseen characters.
 - Numbers that replace each other in a circle are interchangeable, and aren't refused.
 
 What's bought:
-- Anything that has no contents of its own in that revision, or only lines with a quantity of 0. So
-  a subassembly that's emptied but still used is shown as `now bought`.
-- A subassembly that the product only reaches through bought ones or rows of 0, at any depth, isn't
-  in that revision at all. So it's never paired, renumbered, split or merged there, and has no row
-  in a plan unless the other revision uses it.
+- A number whose lines all have a quantity of 0 has no contents. So a subassembly that's emptied but
+  still used is shown as `now bought`.
+- What the product only reaches through bought subassemblies or rows of 0, at any depth, is never
+  renumbered, split or merged in that revision. Unless the other revision uses it, it has no row in
+  a plan, so its orders aren't shown under `cancel`.
 - Assemblies that are built have no net change, and are never listed as no longer needed.
-- A replacement has no ratio. The amounts come from the two revisions, so the table can explain a
-  change but never alters a number.
+- A replacement has no ratio, since the amounts come from the two revisions.
 
 Pairing assemblies, in which a part and its replacement count as the same:
 - The two finished products are always paired.
@@ -77,7 +67,6 @@ Pairing assemblies, in which a part and its replacement count as the same:
   replacements. Then the table decides, and only then which paired assembly an unedited one is in.
 - Where one sits only counts if its holder is paired as above, by keeping its number or by identical
   contents. If it has several holders, or a holder has several lookalikes, no more is worked out.
-  Ties that remain may go by the order of the numbers, and a row in the table settles them.
 - Between edited assemblies that are equally alike, the table decides, and then the order of the
   numbers.
 - Contents outrank the table. So two small assemblies that are mostly the same fasteners are taken
@@ -97,8 +86,7 @@ Describing changes:
   move, and a cut elsewhere may be put down to the shelf.
 - The other moves are guesses. Assemblies are grouped by where the parts with only one way to go
   went. If a part's edited lines balance exactly within a group, its moves stay in that group. They
-  needn't follow those parts there, so a shared fastener may be shown going another way, and may
-  make a new assembly look like a piece of the wrong one.
+  needn't follow those parts there.
 - Within such a group, and then among the other edited lines, a loss goes to a gain of the same
   size, if any. What's left goes by the order of the numbers, with edited lines before changes of
   count. So an edited line and a change of count may not be one move, even if they're the same size.
@@ -130,12 +118,9 @@ Planning a batch:
   can stand in for 10 of Y. Writing Y's unit anywhere prevents it.
 - The old revision doesn't build a subassembly that it only lists with a quantity of 0, or inside a
   bought one. So that number's stock serves it in the new revision, whatever its old contents were.
-- A number that both revisions have only inside bought subassemblies isn't in the plan. So its rows
-  in the stock file are ignored, with their units, and its orders aren't shown under `cancel`.
-- A chain of `yes` rows may pass through any number, even one that's still used. A `no` row doesn't
-  undo a `yes` row for the same two numbers.
-- For a subassembly that's built, only a `yes` row with the same old and new number overrides a
-  `no`. One in the other direction doesn't, and nor does a chain. One that's marked `buy` is a part,
-  so a chain of `yes` rows still uses it up.
+- A chain of `yes` rows may pass through any number, even one that's still used, and a `no` row
+  doesn't undo a `yes` row. That holds for a subassembly marked `buy` too, since it's a part.
+- For a subassembly that's built, a `no` isn't overridden by a `yes` in the other direction, or by a
+  chain.
 - A plan's cells aren't altered for a spreadsheet or a terminal. A number may begin with `=`, and a
   unit is only trimmed.
