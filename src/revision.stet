@@ -177,76 +177,97 @@ fn gather(lines: [Line]) -> Map<Text, Contents> {
 // the top down, so it knows whether an assembly is used by the time that it gets there. One that
 // isn't has to go altogether, or it could take a used one's partner.
 fn only_built(
-  take written: Map<Text, Contents>,
+  take assemblies: Map<Text, Contents>,
   bottom_up: [Text],
   product: Text,
   bought: Set<Text>,
 ) -> Map<Text, Contents> {
-  proved require is_bottom_up(written, bottom_up), written.has(product)
+  proved require is_bottom_up(assemblies, bottom_up), assemblies.has(product)
   proved require every assembly: Text {
-    every part: Text { held(written, assembly, part) >= 0 }
+    every part: Text { held(assemblies, assembly, part) >= 0 }
   }
 
   claim result.has(product) and are_all_used(result, product)
-  claim are_kept_from(old written, result, product, bought)
+  claim every number, contents in result {
+    is_kept_from(old assemblies, number, contents, product, bought)
+  }
+
   claim every number: Text {
     if goes_into_any(result, number) and not result.has(number) {
-      is_part(old written, bought, number)
+      is_part(old assemblies, bought, number)
     }
   }
 
-  var built = Map<Text, Contents>(), used = Set<Text>()
+  var used = Set<Text>()  // Of the assemblies that are still to come, those that a kept one holds.
   for at, number in reverse bottom_up {
-    invariant every each: Text { written.has(each) == bottom_up[..at].has(each) }
-    invariant every each, contents in written { identical(contents, (old written)[each]) }
-    invariant built.has(product) or written.has(product)
-    invariant every each: Text { not (built.has(each) and written.has(each)) }
-    invariant are_all_used(built, product) and are_kept_from(old written, built, product, bought)
-    invariant every each: Text {
-      if written.has(each) {
-        used.has(each) == goes_into_any(built, each)
+    invariant assemblies.has(product)
+    invariant every each in bottom_up[..at] {
+      assemblies.has(each) and identical(assemblies[each], (old assemblies)[each])
+    }
+
+    invariant every each, contents in assemblies {
+      bottom_up[..at].has(each) or is_kept_from(old assemblies, each, contents, product, bought)
+    }
+
+    invariant every each in bottom_up[..at] {
+      used.has(each) == goes_into(assemblies, bottom_up[at..], each)
+    }
+
+    invariant every each in bottom_up[at..] {
+      if assemblies.has(each) {
+        each == product or goes_into(assemblies, bottom_up[at..], each)
       } else {
-        built.has(each) or not goes_into_any(built, each) or is_part(old written, bought, each)
+        is_part(old assemblies, bought, each) or not goes_into(assemblies, bottom_up[at..], each)
       }
     }
+
+    spec earlier = assemblies
+    is_used = used.swap_remove(number)
+    drop_zeros(edit assemblies[number])
+    contents = assemblies[number]
 
     // What has nothing left in it is a part, such as a motor with only a drawing listed below it.
-    contents = used_lines(written.swap_remove(number) else panic("the order has it once"))
-    is_built =
-      number == product or (used.has(number) and not bought.has(number) and not contents.is_empty())
-    if not is_built { continue }
-
-    spec used_earlier = used
-    for part, _ in contents {
-      invariant every each: Text {
-        used.has(each)
-          == (used_earlier.has(each)
-            or (written.has(each) and contents.has(each) and not _rest.has(each)))
-      }
-
-      if written.has(part) { used.add(part) }
+    if number == product or (is_used and not bought.has(number) and not contents.is_empty()) {
+      add_subassemblies(edit used, contents, assemblies)
+    } else {
+      _ = assemblies.swap_remove(number)
     }
 
-    spec earlier = built
-    built[number] = contents
+    prove every user in bottom_up[at + 1..] {
+      every each: Text { held(assemblies, user, each) == held(earlier, user, each) }
+    }
+
     prove every each: Text {
-      goes_into_any(built, each) == (goes_into_any(earlier, each) or held(built, number, each) > 0)
+      goes_into(assemblies, bottom_up[at..], each)
+        == (goes_into(earlier, bottom_up[at + 1..], each) or held(assemblies, number, each) > 0)
     }
+
+    prove every each in bottom_up[at..] { held(assemblies, number, each) == 0 }
   }
 
-  built
+  assemblies
 }
 
-fn used_lines(take contents: Contents) -> Contents {
+fn add_subassemblies(edit used: Set<Text>, contents: Contents, assemblies: Map<Text, Contents>) {
+  claim every number: Text {
+    used.has(number)
+      == ((old used).has(number) or (contents.has(number) and assemblies.has(number)))
+  }
+
+  for part, _ in contents {
+    if assemblies.has(part) { used.add(part) }
+  }
+}
+
+fn drop_zeros(edit contents: Contents) {
   proved require every part: Text { amount(contents, part) >= 0 }
-  claim result.is_empty() or has_something(result)
+  claim contents.is_empty() or has_something(contents)
   claim every part: Text {
-    amount(result, part) == amount(old contents, part)
-      and result.has(part) == (amount(old contents, part) > 0)
+    amount(contents, part) == amount(old contents, part)
+      and contents.has(part) == (amount(old contents, part) > 0)
   }
 
   contents.retain((_, quantity) => not quantity.is_zero())
-  contents
 }
 
 fn order_bottom_up(assemblies: Map<Text, Contents>) -> List<Text> {

@@ -60,21 +60,24 @@ spec fn is_part(written: Map<Text, Contents>, bought: Set<Text>, number: Text) -
   bought.has(number) or every part: Text { held(written, number, part) == 0 }
 }
 
-// Whether each that's kept is one to build, and has all of its written lines but those of 0.
-spec fn are_kept_from(
+// Whether it's one to build, and its contents are all of its written lines but those of 0.
+spec fn is_kept_from(
   written: Map<Text, Contents>,
-  kept: Map<Text, Contents>,
+  number: Text,
+  contents: Contents,
   product: Text,
   bought: Set<Text>,
 ) -> Bool {
-  every number, contents in kept {
-    written.has(number)
-      and (number == product or (has_something(contents) and not bought.has(number)))
-      and every part: Text {
-        amount(contents, part) == held(written, number, part)
-          and contents.has(part) == (held(written, number, part) > 0)
-      }
-  }
+  written.has(number)
+    and (number == product or (has_something(contents) and not bought.has(number)))
+    and every part: Text {
+      amount(contents, part) == held(written, number, part)
+        and contents.has(part) == (held(written, number, part) > 0)
+    }
+}
+
+spec fn goes_into(assemblies: Map<Text, Contents>, users: [Text], number: Text) -> Bool {
+  any user in users { held(assemblies, user, number) > 0 }
 }
 
 // Whether `order` has each assembly once, after all those that it contains.
